@@ -1,0 +1,3 @@
+// Chooses which archives to search, from small samples of their contents.
+
+pub module
