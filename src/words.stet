@@ -1,0 +1,61 @@
+// Splits text into the words by which queries and documents are matched.
+
+import text_search
+import unicode
+
+type Role = in_word | whole_word | separator | invisible
+
+const ascii_word_bytes = ascii_set_where(c => c is 'a'..='z' | '0'..='9')
+
+// Returns the words in order, in lower case and without accents.
+pub fn split(text: Str) -> List<Text> {
+  if text.is_ascii() { split_ascii(text) } else { split_unicode(text) }
+}
+
+fn split_ascii(text: Str) -> List<Text> {
+  var words = List<Text>(), word = ""
+  for byte in text.bytes {
+    lower = byte.lower_ascii()
+    if ascii_word_bytes.has(lower) {
+      word.push_char(Char(lower))
+    } else {
+      end_word(edit word, edit words)
+    }
+  }
+
+  end_word(edit word, edit words)
+  words
+}
+
+fn split_unicode(text: Str) -> List<Text> {
+  var words = List<Text>(), word = ""
+  folded = text_search.fold(unicode.nfkc(text))
+  for c in folded.chars {
+    match role(c) {
+      :in_word => word.push_char(c)
+      :whole_word => {
+        end_word(edit word, edit words)
+        words.push("{c}")
+      }
+      :separator => end_word(edit word, edit words)
+      :invisible => {}
+    }
+  }
+
+  end_word(edit word, edit words)
+  words
+}
+
+fn end_word(edit word: Text, edit words: List<Text>) {
+  if not word.is_empty() { words.push(replace(edit word, "")) }
+}
+
+fn role(c: Char) -> Role {
+  if c == '\u{200b}' { return :separator }  // A zero-width space is invisible, but it ends a word.
+  if unicode.is_default_ignorable(c) { return :invisible }
+  if unicode.category(c) is :nonspacing_mark | :spacing_mark { return :in_word }
+  if not unicode.is_letter(c) and not unicode.is_digit(c) { return :separator }
+
+  // Chinese and Japanese have no spaces, so a whole sentence would otherwise be one word.
+  if unicode.script(c) is :han | :hiragana | :katakana { :whole_word } else { :in_word }
+}

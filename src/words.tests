@@ -1,0 +1,25 @@
+expect split("The river's flood, 1927!") == ["the", "river", "s", "flood", "1927"]
+expect split("").is_empty() and split(" -- … ").is_empty()
+
+test "case, accents and the way that a letter was typed don't matter" {
+  expect split(each("CAFÉ", "café", "cafe\u{301}", "ｃａｆｅ")) == ["cafe"]
+  expect split("ﬂood") == ["flood"]
+  expect split("Straße") == split("STRASSE")
+  expect split("Москва—РЕКА") == split("москва река")
+}
+
+test "a soft hyphen doesn't end a word, and a zero-width space does" {
+  expect split("ar\u{ad}chive\u{200b}box") == ["archive", "box"]
+}
+
+test "a vowel sign stays in its word" { expect split("हिन्दी भाषा").size == 2 }
+
+test "each Chinese character is a word" {
+  expect split("1931年长江flood") == ["1931", "年", "长", "江", "flood"]
+}
+
+test "the shortcut for ASCII gives the same words" (bytes: List<u8>) {
+  var text = ""
+  for byte in bytes { text.push_char(Char(byte % 128)) }
+  expect split_ascii(text) == split_unicode(text)
+}
