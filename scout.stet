@@ -3,7 +3,10 @@
 pub module
 
 import ./src/query
+import ./src/sizing
 
 pub type Query = query.Query
 pub type Matching = query.Matching
 pub type NoWords = query.NoWords
+pub type Count = sizing.Count
+pub type ArchiveSize = sizing.ArchiveSize
