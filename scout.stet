@@ -3,6 +3,7 @@
 pub module
 
 import ./src/query
+import ./src/sample
 import ./src/sizing
 
 pub type Query = query.Query
@@ -10,3 +11,4 @@ pub type Matching = query.Matching
 pub type NoWords = query.NoWords
 pub type Count = sizing.Count
 pub type ArchiveSize = sizing.ArchiveSize
+pub type Document = sample.Document

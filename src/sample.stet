@@ -1,0 +1,45 @@
+// The documents that have been sampled from one archive.
+
+import ./query { Query }
+import ./sizing { Overlaps }
+import ./word_index { WordIndex }
+
+// The id is how a document is recognized when it turns up again. It only has to be unique within
+// its archive.
+pub data Document { id: Text, text: Text }
+
+type Entry { number: u32, text: Text }
+
+pub type Sample { entries: Map<Text, Entry>, index: WordIndex, pub readonly overlaps: Overlaps }
+
+pub fn Sample.new() -> Sample {
+  Sample { entries: Map(), index: WordIndex(), overlaps: Overlaps {} }
+}
+
+// The number of different documents.
+pub fn Sample.size(self) -> Size { @entries.size }
+
+// Adds the documents from one independent draw.
+pub fn Sample.add(edit self, documents: [Document]) {
+  // A document that's twice in one draw isn't an overlap between draws.
+  ids = Set.of(documents.map(document => document.id[..]))
+  @overlaps.record(@entries.size, ids.size, ids.count(id => @entries.has(id)))
+  for document in documents { @keep(document) }
+}
+
+// A document that has been seen before gets its new text.
+fn Sample.keep(edit self, document: Document) {
+  if edit @entries.get(document.id) is some(entry) {
+    if entry.text == document.text { return }
+    @index.remove(entry.number, entry.text)
+    @index.add(entry.number, document.text)
+    entry.text = document.text
+  } else {
+    number = u32(@entries.size)
+    @index.add(number, document.text)
+    @entries[document.id] = Entry { number, text: document.text }
+  }
+}
+
+// The number of sampled documents that match the query.
+pub fn Sample.hits(self, query: Query) -> Size { @index.count(query) }
