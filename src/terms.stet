@@ -1,0 +1,22 @@
+// What an archive charges, and how much it returns at once.
+
+import ./sizing { Count }
+
+pub type PositiveCount = Int where it >= 1
+
+// Costs are in whatever unit the budget is, such as cents or milliseconds. With the defaults, the
+// budget is simply the number of archives to ask.
+pub data Terms {
+  cost_per_query: Count = 1,
+  cost_per_result: Count = 0,
+  max_results: PositiveCount = 100,
+}
+
+// An archive that's asked for no results isn't asked at all, and so costs nothing.
+pub fn Terms.cost(self, results: Count) -> i128 {
+  if results == 0 {
+    0
+  } else {
+    i128(@cost_per_query) + i128(@cost_per_result) * i128(results)
+  }
+}
