@@ -14,9 +14,16 @@ pub data Terms {
 
 // An archive that's asked for no results isn't asked at all, and so costs nothing.
 pub fn Terms.cost(self, results: Count) -> i128 {
+  claim result == @charge(results)
+
   if results == 0 {
     0
   } else {
     i128(@cost_per_query) + i128(@cost_per_result) * i128(results)
   }
+}
+
+// What the claims mean by the cost of a request.
+pub spec fn Terms.charge(self, results: Int) -> Int {
+  if results > 0 { @cost_per_query + results * @cost_per_result } else { 0 }
 }
