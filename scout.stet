@@ -4,6 +4,7 @@ pub module
 
 import ./src/query
 import ./src/ranking
+import ./src/requests
 import ./src/sample
 import ./src/sizing
 import ./src/terms
@@ -19,3 +20,4 @@ pub type Terms = terms.Terms
 pub type Estimate = ranking.Estimate
 pub type Forecast = ranking.Forecast
 pub type Prospect = ranking.Prospect
+pub type Request = requests.Request

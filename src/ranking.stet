@@ -89,7 +89,7 @@ internal fn Prospect.weight(self, typical: PositiveCount) -> Count {
   }
 }
 
-fn Prospect.possible_documents(self) -> Count { @size.documents() else Int.max_value() }
+internal fn Prospect.possible_documents(self) -> Count { @size.documents() else Int.max_value() }
 
 // What the ranking promises about any two sources, whatever they cost.
 pub spec fn may_rank_above(higher: Prospect, lower: Prospect) -> Bool {
