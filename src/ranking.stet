@@ -53,8 +53,8 @@ pub fn scale_up(hits: Size, sampled: Size, documents: Count) -> Count {
   Int((i128(hits) * i128(documents) + i128(sampled) - 1) / i128(sampled))
 }
 
-// Puts the most promising source first. A tie goes to the larger source, then to the cheaper one,
-// and then to the one that was first already.
+// Puts the most promising source first. A tie goes to a sampled source over an unknown one, then
+// to the larger, then to the cheaper, and then to the one that was first already.
 pub fn rank(edit prospects: List<Prospect>) {
   claim is_permutation(prospects, old prospects)
   claim every i in 0..prospects.size {
@@ -63,7 +63,12 @@ pub fn rank(edit prospects: List<Prospect>) {
 
   typical = typical_answers(prospects)
   prospects.sort_by(
-    prospect => (-prospect.weight(typical), -prospect.possible_documents(), prospect.terms.cost(1))
+    prospect => (
+      -prospect.weight(typical),
+      prospect.forecast is :unknown,
+      -prospect.possible_documents(),
+      prospect.terms.cost(1),
+    )
   )
 }
 

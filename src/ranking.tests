@@ -36,6 +36,7 @@ test "an unknown source ranks as an average one" {
   prospects = [sampled("poor", 1, 1000), unsampled("new"), sampled("rich", 9, 1000)]
   expect typical_answers(prospects) == 50
   expect order(prospects) == "rich new poor"
+  expect order([unsampled("new"), sampled("only", 9, 1000)]) == "only new"
 }
 
 test "an unknown source isn't expected to have more answers than documents" {
