@@ -18,16 +18,26 @@ data Turn { at: Size, weight: PositiveCount, cost: Count }
 // billions. The first 64 results are bought one by one.
 const growth_divisor = 64
 
-// Returns how many results to request for each bid. A tie goes to the earlier bid.
+// Returns how many results to request for each bid. The best bid comes first, and a tie goes to the
+// earlier one.
 pub fn divide(bids: [Bid], budget: Count) -> List<Count> {
-  claim result.size == bids.size
-  claim total_cost(bids, result) <= budget
-  claim every at, bid in bids { result[at] <= bid.most }
+  claim is_full_division(bids, budget, result)
 
-  // What's left over couldn't buy anything that's wanted.
-  claim every at, bid in bids {
-    not could_grow(bid, result[at], budget - total_cost(bids, result))
+  // Buying what's cheapest for its weight can leave too little for the best source. That's only
+  // right if the others hold more between them.
+  results = share_out(bids, budget, favors_first: false)
+  if bids.is_empty() or results[0] > 0 { return results }
+
+  var funded_weight = i128(0)
+  for at, bid in bids {
+    if results[at] > 0 { funded_weight += i128(bid.weight) }
   }
+
+  if funded_weight > bids[0].weight { results } else { share_out(bids, budget, favors_first: true) }
+}
+
+fn share_out(bids: [Bid], budget: Count, favors_first: Bool) -> List<Count> {
+  claim is_full_division(bids, budget, result)
 
   var results = List<Count>.filled(bids.size, 0), left = budget, queue = Heap<Turn>()
   for at, bid in bids {
@@ -35,7 +45,12 @@ pub fn divide(bids: [Bid], budget: Count) -> List<Count> {
       if could_grow(bids[i], 0, left) { is_queued(queue.items(), i) }
     }
 
-    if next_turn(at, bid, 0, left) is some(turn) { queue.push(turn, goes_before) }
+    if next_turn(at, bid, 0, left) is some(turn) {
+      queue.push(
+        if favors_first and at == 0 { Turn { ..turn, cost: 0 } } else { turn },
+        goes_before,
+      )
+    }
   }
 
   while queue.pop(goes_before) is some(turn) {
@@ -81,6 +96,15 @@ fn goes_before(a: Turn, b: Turn) -> Bool {
   for_a = i128(a.weight) * i128(b.cost)
   for_b = i128(b.weight) * i128(a.cost)
   for_a > for_b or (for_a == for_b and a.at < b.at)
+}
+
+// The results fit the budget, no bid gets more than it wants, and what's left over couldn't buy
+// anything that's wanted.
+pub spec fn is_full_division(bids: [Bid], budget: Int, results: [Count]) -> Bool {
+  left = budget - total_cost(bids, results)
+  results.size == bids.size and left >= 0 and every at, bid in bids {
+    results[at] <= bid.most and not could_grow(bid, results[at], left)
+  }
 }
 
 pub spec fn total_cost(bids: [Bid], results: [Count]) -> Int {

@@ -20,6 +20,11 @@ test "a source that's too costly doesn't hold up the rest" {
   expect divide([bid(9000, 51, 0), bid(1, 10, 1)], 50) == [0, 40]
 }
 
+test "cheap sources only crowd out the best one if they hold more between them" {
+  expect divide([bid(5000, 20, 0, most: 30), bid(2700, 5, 1)], 20) == [30, 0]
+  expect divide([bid(5000, 20, 0, most: 30), bid(2700, 5, 1), bid(2700, 5, 1)], 20) == [0, 5, 5]
+}
+
 test "a budget of nothing buys only what's free" {
   expect divide([bid(9, 1, 0), bid(9, 0, 1), bid(1, 0, 0, most: 7)], 0) == [0, 0, 7]
 }
@@ -45,8 +50,8 @@ fn plain_cost(bid: Bid, results: Int) -> Int {
 }
 
 // Buys one result at a time, looking at every bid for each.
-fn plain_divide(bids: [Bid], budget: Int) -> List<Int> {
-  var results = List.filled(bids.size, 0)
+fn buy_one_by_one(bids: [Bid], budget: Int, take start: List<Int>) -> List<Int> {
+  var results = start
   loop {
     spent = List.filled_by(bids.size, at => plain_cost(bids[at], results[at]))
     next_costs = List.filled_by(bids.size, at => plain_cost(bids[at], results[at] + 1))
@@ -59,6 +64,18 @@ fn plain_divide(bids: [Bid], budget: Int) -> List<Int> {
     best = possible.min_by(at => F64(next_costs[at]) / F64(bids[at].weight)) else return results
     results[best] += 1
   }
+}
+
+fn plain_divide(bids: [Bid], budget: Int) -> List<Int> {
+  var start = List.filled(bids.size, 0)
+  results = buy_one_by_one(bids, budget, start)
+  best = bids.first() else return results
+  funded = List.filled_by(bids.size, at => if results[at] > 0 { bids[at].weight } else { 0 })
+  could_be_asked = best.most > 0 and plain_cost(best, 1) <= budget
+  if results[0] > 0 or not could_be_asked or funded.sum() > best.weight { return results }
+
+  start[0] = 1
+  buy_one_by_one(bids, budget, start)
 }
 
 test "it agrees with buying one result at a time" (
