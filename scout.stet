@@ -1,23 +1,150 @@
 // Chooses which archives to search, from small samples of their contents.
+//
+// Add each archive to a Catalog as a source, and give it a few random samples. `plan` then says
+// which sources to ask for a query, and for how many results. The package itself asks nobody.
 
 pub module
 
-import ./src/query
+import ./src/query as queries
 import ./src/ranking
 import ./src/requests
 import ./src/sample
 import ./src/sizing
-import ./src/terms
+import ./src/source { Source }
+import ./src/terms as pricing
 
-pub type Query = query.Query
-pub type Matching = query.Matching
-pub type NoWords = query.NoWords
 pub type Count = sizing.Count
-pub type ArchiveSize = sizing.ArchiveSize
+pub type PositiveCount = pricing.PositiveCount
+
+pub type Terms = pricing.Terms
 pub type Document = sample.Document
-pub type PositiveCount = terms.PositiveCount
-pub type Terms = terms.Terms
-pub type Estimate = ranking.Estimate
-pub type Forecast = ranking.Forecast
+pub type ArchiveSize = sizing.ArchiveSize
+
+pub type Query = queries.Query
+pub type Matching = queries.Matching
+pub type NoWords = queries.NoWords
+
 pub type Prospect = ranking.Prospect
+pub type Forecast = ranking.Forecast
+pub type Estimate = ranking.Estimate
 pub type Request = requests.Request
+
+pub data Plan {
+  // The sources to ask, with the most promising first.
+  requests: List<Request>,
+  // The total cost of the requests.
+  cost: Count,
+  // Every source, even one that's unavailable, with the most promising first.
+  ranking: List<Prospect>,
+}
+
+pub data NoSuchSource { name: Text }
+pub data DuplicateSource { name: Text }
+
+pub NoSuchSource is Shown {
+  fn text(self) -> Text { "there's no source named {@name}" }
+}
+
+pub DuplicateSource is Shown {
+  fn text(self) -> Text { "there's already a source named {@name}" }
+}
+
+pub type Catalog { sources: Map<Text, Source> }
+
+pub fn Catalog.new() -> Catalog { Catalog { sources: Map() } }
+
+// The new source is available, and unknown until it's sampled.
+pub fn Catalog.add_source(edit self, name: Str, terms: Terms = Terms {}) fails DuplicateSource {
+  if @sources.has(name) { fail DuplicateSource { name } }
+  @sources[name] = Source { terms, sample: sample.Sample() }
+}
+
+pub fn Catalog.remove_source(edit self, name: Str) fails NoSuchSource {
+  if not @sources.has(name) { fail NoSuchSource { name } }
+  @sources.retain((other, _) => other != name)  // This keeps the order, which settles ties.
+}
+
+// In the order that they were added.
+pub fn Catalog.source_names(self) -> List<Text> { @sources.keys() }
+
+pub fn Catalog.set_terms(edit self, name: Str, terms: Terms) fails NoSuchSource {
+  @source(name).terms = terms
+}
+
+pub fn Catalog.set_available(edit self, name: Str, is_available: Bool) fails NoSuchSource {
+  claim fails == not (old @sources).has(name)
+  claim if succeeds { @sources.get(name)?.is_available == is_available }
+
+  @source(name).is_available = is_available
+}
+
+// For an archive that says how many documents it has. With none, its size is estimated again.
+pub fn Catalog.set_size(edit self, name: Str, documents: Count?) fails NoSuchSource {
+  @source(name).stated_size = documents
+}
+
+// Adds one random sample of an archive. Draw each sample afresh, and don't leave out documents that
+// earlier ones had, since the repeats are what show the archive's size.
+pub fn Catalog.add_sample(edit self, name: Str, documents: [Document]) fails NoSuchSource {
+  @source(name).sample.add(documents)
+}
+
+// Makes a source unknown again, so that it can be sampled from the start.
+pub fn Catalog.forget_samples(edit self, name: Str) fails NoSuchSource {
+  @source(name).sample = sample.Sample()
+}
+
+pub fn Catalog.size_of(self, name: Str) -> ArchiveSize fails NoSuchSource { @source(name).size() }
+
+// Ranks the sources for a query, and divides the budget among at most `max_sources` of them.
+pub fn Catalog.plan(self, query: Query, budget: Count, max_sources: Count? = none) -> Plan {
+  claim result.cost == result.requests.sum(request => request.cost) <= budget
+  claim if max_sources is some(limit) { result.requests.size <= limit }
+
+  // Only available sources are asked, and each request is priced by its source's own terms.
+  claim every request in result.requests {
+    @sources.get(request.source) is some(source)
+      and source.is_available
+      and request.results <= source.terms.max_results
+      and request.cost == source.terms.charge(request.results)
+  }
+
+  // If anyone can be asked, someone is.
+  claim every _, source in @sources {
+    if source.is_available and source.terms.charge(1) <= budget and max_sources != 0 {
+      not result.requests.is_empty()
+    }
+  }
+
+  claim @is_ranked_by(result.ranking)
+
+  ranked = @rank(query)
+  chosen = requests.choose(ranked, budget, max_sources else ranked.size)
+  Plan { cost: chosen.sum(request => request.cost), requests: chosen, ranking: ranked }
+}
+
+fn Catalog.rank(self, query: Query) -> List<Prospect> {
+  claim @is_ranked_by(result)
+
+  var prospects = @sources.map((name, source) => source.prospect(name, query))
+  ranking.rank(edit prospects)
+  prospects
+}
+
+fn Catalog.source(self, name: Str) -> edit Source fails NoSuchSource {
+  @sources.get(name) else fail NoSuchSource { name }
+}
+
+// Each source is listed once, as it really is, and in an order that keeps the ranking's promises.
+pub spec fn Catalog.is_ranked_by(self, ranked: [Prospect]) -> Bool {
+  ranked.size == @sources.size
+    and (every name, _ in @sources {
+      any prospect in ranked { prospect.source == name }
+    })
+    and (every prospect in ranked {
+      @sources.get(prospect.source) is some(source) and source.is_described_by(prospect)
+    })
+    and every i in 0..ranked.size {
+      every j in i + 1..ranked.size { ranking.may_rank_above(ranked[i], ranked[j]) }
+    }
+}

@@ -1,0 +1,130 @@
+// Documents with the ids `first` up to `end`, of which every `one_in`th is about floods.
+fn documents(first: Int, end: Int, one_in: Int) -> List<Document> {
+  List.filled_by(end - first, at => Document {
+    id: "{first + at}",
+    text: if (first + at) % one_in == 0 { "The river flood" } else { "The harvest" },
+  })
+}
+
+// A tenth of each archive is about floods. The samples show that "state" has about 1,000 documents,
+// and "parish" 200.
+fn archives() -> Catalog {
+  var catalog = Catalog()
+  for name in ["parish", "state", "attic"] {
+    catalog.add_source(name, Terms { cost_per_query: 5, cost_per_result: 1 })
+  }
+
+  catalog.add_sample("parish", documents(0, 100, 10))
+  catalog.add_sample("parish", documents(51, 151, 10))
+  catalog.add_sample("state", documents(0, 100, 10))
+  catalog.add_sample("state", documents(91, 191, 10))
+  catalog
+}
+
+fn Plan.asked(self) -> Text {
+  @requests.map(each => "{each.source}={each.results}").join(" ")
+}
+
+fn Plan.order(self) -> Text { @ranking.map(prospect => prospect.source).join(" ") }
+
+test "hits are scaled by the sizes that the overlaps show" {
+  catalog = archives()
+  expect catalog.size_of("state") == :about(1000) and catalog.size_of("parish") == :about(200)
+
+  plan = catalog.plan(Query("flood"), 95)
+  expect plan.order() == "state attic parish"
+  expect plan.ranking.map(prospect => prospect.forecast) == [
+    Forecast.estimated(Estimate { hits: 20, sampled: 191, answers: 105 }),
+    Forecast.unknown,
+    Forecast.estimated(Estimate { hits: 16, sampled: 151, answers: 22 }),
+  ]
+  expect plan.asked() == "state=48 attic=26 parish=6" and plan.cost == 95
+}
+
+test "an unavailable source keeps its rank, and is asked again when it's back" {
+  var catalog = archives()
+  catalog.set_available("state", false)
+  plan = catalog.plan(Query("flood"), 25, max_sources: 1)
+  expect plan.order() == "state attic parish" and plan.asked() == "attic=20"
+
+  catalog.set_available("state", true)
+  expect catalog.plan(Query("flood"), 25, max_sources: 1).asked() == "state=20"
+}
+
+test "a stated size and new terms change the plan" {
+  var catalog = archives()
+  catalog.set_size("parish", 50_000)
+  catalog.set_terms("parish", Terms { cost_per_query: 20, max_results: 30 })
+  expect catalog.plan(Query("flood"), 20).asked() == "parish=30"
+
+  catalog.set_size("parish", none)
+  expect catalog.size_of("parish") == :about(200)
+}
+
+test "a source is unknown after an empty sample, or once its samples are forgotten" {
+  var catalog = archives()
+  catalog.add_sample("attic", [])
+  catalog.forget_samples("state")
+  catalog.forget_samples("parish")
+  plan = catalog.plan(Query("flood"), 45)
+  expect plan.ranking.all(prospect => prospect.forecast == :unknown and prospect.size == :unknown)
+  expect plan.asked() == "parish=10 state=10 attic=10"
+}
+
+test "a mistaken name is refused, and changes nothing" {
+  var catalog = archives()
+  missing = NoSuchSource { name: "State" }
+  expect catalog.add_source("state") fails DuplicateSource { name: "state" }
+  expect catalog.add_sample("State", []) fails NoSuchSource { name: "State" }
+  expect catalog.set_available("State", false) fails NoSuchSource { name: "State" }
+  expect catalog.remove_source("State") fails NoSuchSource { name: "State" }
+  expect "{missing}" == "there's no source named State"
+  expect catalog.plan(Query("flood"), 95) == archives().plan(Query("flood"), 95)
+}
+
+test "a removed source is gone, and the others keep their order" {
+  var catalog = archives()
+  catalog.remove_source("parish")
+  expect catalog.source_names() == ["state", "attic"]
+  expect catalog.plan(Query("flood"), 95).order() == "state attic"
+}
+
+expect Catalog().plan(Query("flood"), 10) == Plan { requests: [], cost: 0, ranking: [] }
+
+type Few = Int where 0 <= it <= 6
+
+data Archive { terms: Terms, is_available: Bool, size: Count?, hits: Few, misses: Few }
+
+test "any catalog's plan keeps the rules" (all: List<Archive>, budget: Count, max_sources: Few?) {
+  var catalog = Catalog()
+  for at, archive in all {
+    name = "{at}"
+    catalog.add_source(name, archive.terms)
+    catalog.set_available(name, archive.is_available)
+    catalog.set_size(name, archive.size)
+    catalog.add_sample(name, documents(0, archive.hits, 1) + documents(10, 10 + archive.misses, 99))
+  }
+
+  plan = catalog.plan(Query("flood"), budget, max_sources)
+  var bill = i128(0), places = Map<Text, Int>()
+  for place, prospect in plan.ranking { places[prospect.source] = place }
+  for at, archive in all {
+    name = "{at}"
+    asked = plan.requests.filter(request => request.source == name)
+    expect asked.size <= (if archive.is_available { 1 } else { 0 })
+    for request in asked {
+      bill += i128(archive.terms.cost_per_query)
+      bill += i128(archive.terms.cost_per_result) * i128(request.results)
+    }
+
+    expect (plan.ranking[places[name]].forecast is :unknown) == (archive.hits + archive.misses == 0)
+    for other_at, other in all {
+      is_alike = archive.hits == other.hits and archive.misses == other.misses
+      if is_alike and archive.size is some(a) and other.size is some(b) and a > max(b, 12) {
+        expect places[name] < places["{other_at}"]
+      }
+    }
+  }
+
+  expect bill == plan.cost <= budget
+}
