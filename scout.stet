@@ -12,6 +12,7 @@ import ./src/sample
 import ./src/sizing
 import ./src/source { Source }
 import ./src/terms as pricing
+import ./src/track_record
 
 pub type Count = sizing.Count
 pub type PositiveCount = pricing.PositiveCount
@@ -29,6 +30,11 @@ pub type Forecast = ranking.Forecast
 pub type Estimate = ranking.Estimate
 pub type Request = requests.Request
 
+pub type Outcome = track_record.Outcome
+pub type Bias = track_record.Bias
+
+pub data Misleading { source: Text, bias: Bias }
+
 pub data Plan {
   // The sources to ask, with the most promising first.
   requests: List<Request>,
@@ -36,6 +42,8 @@ pub data Plan {
   cost: Count,
   // Every source, even one that's unavailable, with the most promising first.
   ranking: List<Prospect>,
+  // The sources that should be sampled afresh.
+  misleading: List<Misleading>,
 }
 
 pub data NoSuchSource { name: Text }
@@ -91,7 +99,7 @@ pub fn Catalog.add_sample(edit self, name: Str, documents: [Document]) fails NoS
 
 // Makes a source unknown again, so that it can be sampled from the start.
 pub fn Catalog.forget_samples(edit self, name: Str) fails NoSuchSource {
-  @source(name).sample = sample.Sample()
+  @source(name).forget_samples()
 }
 
 pub fn Catalog.size_of(self, name: Str) -> ArchiveSize fails NoSuchSource { @source(name).size() }
@@ -120,7 +128,25 @@ pub fn Catalog.plan(self, query: Query, budget: Count, max_sources: Count? = non
 
   ranked = @rank(query)
   chosen = requests.choose(ranked, budget, max_sources else ranked.size)
-  Plan { cost: chosen.sum(request => request.cost), requests: chosen, ranking: ranked }
+  Plan {
+    cost: chosen.sum(request => request.cost),
+    requests: chosen,
+    ranking: ranked,
+    misleading: @misleading(),
+  }
+}
+
+// Says what a source really had for a query, so that its sample can be judged.
+pub fn Catalog.report(edit self, name: Str, query: Query, outcome: Outcome) fails NoSuchSource {
+  @source(name).report(name, query, outcome)
+}
+
+// The sources whose samples recent reports have contradicted.
+pub fn Catalog.misleading(self) -> List<Misleading> {
+  @sources.filter_map((name, source) => Misleading {
+    source: name,
+    bias: try source.track_record.bias(),
+  })
 }
 
 fn Catalog.rank(self, query: Query) -> List<Prospect> {

@@ -89,7 +89,26 @@ test "a removed source is gone, and the others keep their order" {
   expect catalog.plan(Query("flood"), 95).order() == "state attic"
 }
 
-expect Catalog().plan(Query("flood"), 10) == Plan { requests: [], cost: 0, ranking: [] }
+expect Catalog().plan(Query("flood"), 10)
+  == Plan { requests: [], cost: 0, ranking: [], misleading: [] }
+
+test "a sample that searches contradict is reported until it's replaced, and keeps its rank" {
+  var catalog = archives()
+  for text in ["river", "flood", "harvest"] {
+    expect catalog.misleading().is_empty()
+    catalog.report("state", Query(text), :page(requested: 20, good: 1))
+    catalog.report("parish", Query(text), :page(requested: 20, good: 18))
+    catalog.report("attic", Query(text), :total(0))
+  }
+
+  misleading: List<Misleading> = [Misleading { source: "state", bias: :overstates }]
+  expect catalog.plan(Query("flood"), 95)
+    == Plan { ..archives().plan(Query("flood"), 95), misleading }
+
+  catalog.forget_samples("state")
+  catalog.add_sample("state", documents(0, 100, 50))
+  expect catalog.misleading().is_empty()
+}
 
 type Few = Int where 0 <= it <= 6
 

@@ -5,12 +5,14 @@ import ./ranking { Prospect }
 import ./sample { Sample }
 import ./sizing { ArchiveSize, Count, archive_size }
 import ./terms { Terms }
+import ./track_record { Outcome, TrackRecord }
 
 pub data Source {
   terms: Terms,
   is_available: Bool = true,
   stated_size: Count? = none,
   sample: Sample,
+  track_record: TrackRecord = TrackRecord {},
 }
 
 pub fn Source.size(self) -> ArchiveSize {
@@ -21,6 +23,19 @@ pub fn Source.prospect(self, name: Str, query: Query) -> Prospect {
   claim result.source == name and @is_described_by(result)
 
   Prospect(name, @terms, @is_available, @size(), @sample.hits(query), @sample.size())
+}
+
+pub fn Source.forget_samples(edit self) {
+  @sample = Sample()
+  @track_record = TrackRecord {}
+}
+
+// An unsampled source predicts nothing, so no outcome counts against it.
+pub fn Source.report(edit self, name: Str, query: Query, outcome: Outcome) {
+  prospect = @prospect(name, query)
+  if prospect.forecast is :estimated(estimate) and prospect.size.documents() is some(documents) {
+    @track_record.add(query, estimate, documents, outcome)
+  }
 }
 
 pub spec fn Source.is_described_by(self, prospect: Prospect) -> Bool {

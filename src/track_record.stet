@@ -1,0 +1,97 @@
+// Compares what a sample predicted with what real searches found.
+
+import fnv
+import ./query { Query }
+import ./ranking { Estimate, scale_up }
+import ./sizing { Count }
+
+// What an archive really had for a query. A search that failed or timed out has no outcome.
+pub type Outcome =
+  // It has this many good answers in all.
+  | total(Count)
+  // It was asked for `requested` results, and `good` of them were good answers.
+  | page(requested: Count, good: Count)
+
+// How a sample has misled: by promising too many answers, too few, or each for different queries.
+pub type Bias = overstates | understates | both
+
+// A prediction is only wrong if it's out by more than this factor, after allowing for luck.
+const tolerance = 3
+
+// A sample is misleading if it was wrong the same way for 3 of the last 5 queries that could tell.
+const remembered_checks = 5
+const wrong_checks_to_mislead = 3
+
+// A query is kept as a hash, so that a catalog holds no text that people searched for.
+data Check { query_hash: u64, was_wrong: Bool }
+
+// The two kinds of error have a list each, since many outcomes can only reveal one of them, and
+// mustn't push out the evidence for the other.
+pub data TrackRecord { too_high: List<Check> = [], too_low: List<Check> = [] }
+
+// `documents` is the size of the archive.
+pub fn TrackRecord.add(
+  edit self,
+  query: Query,
+  estimate: Estimate,
+  documents: Count,
+  outcome: Outcome,
+) {
+  query_hash = fnv.hash_64("{query.matching} {query.words.join(" ")}")
+  if was_too_high(estimate, documents, outcome) is some(was_wrong) {
+    remember(edit @too_high, Check { query_hash, was_wrong })
+  }
+
+  if was_too_low(estimate, documents, outcome) is some(was_wrong) {
+    remember(edit @too_low, Check { query_hash, was_wrong })
+  }
+}
+
+// Returns none unless the sample has proved misleading.
+pub fn TrackRecord.bias(self) -> Bias? {
+  match (is_often_wrong(@too_high), is_often_wrong(@too_low)) {
+    (true, true) => :both
+    (true, false) => :overstates
+    (false, true) => :understates
+    (false, false) => none
+  }
+}
+
+fn is_often_wrong(checks: [Check]) -> Bool {
+  checks.count(check => check.was_wrong) >= wrong_checks_to_mislead
+}
+
+// A query that's repeated replaces its earlier check, so one popular fluke can't condemn a sample.
+fn remember(edit checks: List<Check>, latest: Check) {
+  checks.retain(check => check.query_hash != latest.query_hash)
+  checks.push(latest)
+  if checks.size > remembered_checks { _ = checks.remove(0) }
+}
+
+// Returns none if the outcome couldn't have shown it either way. The sample is only held to the
+// hits that luck can't explain, and to the documents that it has itself.
+fn was_too_high(estimate: Estimate, documents: Count, outcome: Outcome) -> Bool? {
+  if estimate.hits == 0 { return none }
+  sure_hits = max(estimate.hits - luck(estimate.hits), 0)
+  fewest = max(scale_up(sure_hits, estimate.sampled, documents), estimate.hits)
+  (promised, found) = match outcome {
+    :total(total) => (fewest, total)
+    :page(requested, good) => (min(fewest, requested), good)
+  }
+
+  if promised == 0 { none } else { i128(found) * tolerance < promised }
+}
+
+// Likewise, but here the sample is allowed to have missed some hits, even if it had none.
+fn was_too_low(estimate: Estimate, documents: Count, outcome: Outcome) -> Bool? {
+  possible_hits = min(estimate.hits + 1 + luck(estimate.hits + 1), estimate.sampled)
+  most = scale_up(possible_hits, estimate.sampled, documents)
+  limit = i128(most) * tolerance
+  match outcome {
+    :total(total) => total > limit
+    :page(requested, good) => if max(requested, good) > limit { good > limit } else { none }
+  }
+}
+
+// How far chance alone may move a count of hits: two standard deviations of a Poisson count.
+fn luck(hits: Int) -> Int { (4 * hits).isqrt() }

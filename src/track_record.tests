@@ -1,0 +1,68 @@
+import random
+
+// In a sample of 100 from 10,000 documents, each hit stands for 100 answers.
+fn with_hits(hits: Size) -> Estimate { Estimate { hits, sampled: 100, answers: hits * 100 } }
+
+fn TrackRecord.see(edit self, queries: Str, hits: Size, outcome: Outcome) {
+  for text in queries.words() { @add(Query(text), with_hits(hits), 10_000, outcome) }
+}
+
+test "a prediction is too high if under a third of it was found, allowing for luck" {
+  // Of 9 hits, 6 may be luck.
+  expect was_too_high(with_hits(9), 10_000, :total(99)) == true
+  expect was_too_high(with_hits(9), 10_000, :total(100)) == false
+  expect was_too_high(with_hits(1), 10_000, :total(0)) == true
+  expect was_too_high(with_hits(1), 10_000, :total(1)) == false
+  expect was_too_high(with_hits(0), 10_000, :total(0)) is none
+}
+
+test "a page is only judged by what was requested" {
+  expect was_too_high(with_hits(50), 10_000, :page(9, 3)) == false
+  expect was_too_high(with_hits(50), 10_000, :page(9, 2)) == true
+  expect was_too_high(with_hits(50), 10_000, :page(0, 0)) is none
+  expect was_too_low(with_hits(0), 10_000, :page(900, 900)) is none
+  expect was_too_low(with_hits(0), 10_000, :page(1000, 901)) == true
+}
+
+test "a prediction is too low if over three times it was found, allowing for luck" {
+  // A sample with no hits may have missed 3.
+  expect was_too_low(with_hits(0), 10_000, :total(901)) == true
+  expect was_too_low(with_hits(0), 10_000, :total(900)) == false
+  expect was_too_low(with_hits(100), 10_000, :total(Int.max_value())) == true
+}
+
+test "three wrong queries of the last five make a sample misleading, and it can recover" {
+  var record = TrackRecord {}
+  record.see("a b", 5, :total(0))
+  record.see("c d", 5, :total(500))
+  expect record.bias() is none
+  record.see("e", 5, :total(0))
+  expect record.bias() == :overstates
+  record.see("f", 5, :total(500))
+  expect record.bias() is none
+}
+
+test "one query counts once, however often it's reported" {
+  var record = TrackRecord {}
+  record.see("a A a b B", 5, :total(0))
+  expect record.bias() is none
+}
+
+test "outcomes that couldn't reveal an error don't clear it" {
+  var record = TrackRecord {}
+  record.see("a b c", 0, :total(5000))
+  record.see("d e f g h", 5, :page(10, 10))
+  expect record.bias() == :understates
+  record.see("i j k", 5, :page(10, 0))
+  expect record.bias() == :both
+}
+
+test "a truly random sample is never called misleading, over topics both rare and common" {
+  var rng = random.new(1), record = TrackRecord {}
+  for topic in 0..3000 {
+    total = 1 + rng.below(1 << rng.between(0, 12))
+    hits = List.filled_by(100, _ => rng.below(10_000)).count(document => document < total)
+    record.see("topic{topic}", hits, :total(total))
+    expect record.bias() is none
+  }
+}
