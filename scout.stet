@@ -5,6 +5,7 @@
 
 pub module
 
+import bytes { Bytes }
 import ./src/query as queries
 import ./src/ranking
 import ./src/requests
@@ -58,6 +59,9 @@ pub DuplicateSource is Shown {
 }
 
 pub type Catalog { sources: Map<Text, Source> }
+
+// Sampling is costly, so a catalog can be saved with `bytes.encode`.
+pub Catalog is Bytes
 
 pub fn Catalog.new() -> Catalog { Catalog { sources: Map() } }
 

@@ -110,6 +110,21 @@ test "a sample that searches contradict is reported until it's replaced, and kee
   expect catalog.misleading().is_empty()
 }
 
+test "a saved catalog carries on where it left off" {
+  var catalog = archives()
+  catalog.set_available("parish", false)
+  catalog.set_size("attic", 40)
+  for text in ["river", "flood", "harvest"] { catalog.report("state", Query(text), :total(0)) }
+
+  saved = bytes.encode(catalog)
+  var loaded = bytes.try_decode<Catalog>(saved) else panic("it was just saved")
+  catalog.add_sample("state", documents(150, 250, 7))
+  loaded.add_sample("state", documents(150, 250, 7))
+  expect loaded.plan(Query("flood"), 95) == catalog.plan(Query("flood"), 95)
+  expect loaded.misleading().size == 1
+  expect bytes.try_decode<Catalog>(saved[..saved.size - 1]) is none
+}
+
 type Few = Int where 0 <= it <= 6
 
 data Archive { terms: Terms, is_available: Bool, size: Count?, hits: Few, misses: Few }

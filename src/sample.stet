@@ -43,3 +43,22 @@ fn Sample.keep(edit self, document: Document) {
 
 // The number of sampled documents that match the query.
 pub fn Sample.hits(self, query: Query) -> Size { @index.count(query) }
+
+// The index isn't saved. It's rebuilt on loading, so it always splits words as queries do.
+pub data SavedSample { documents: List<Document>, overlaps: Overlaps }
+
+pub Sample is StandIn {
+  fn stand_in(self) -> SavedSample {
+    SavedSample {
+      documents: @entries.map((id, entry) => Document { id, text: entry.text }),
+      overlaps: @overlaps,
+    }
+  }
+
+  fn from_stand_in(take saved: SavedSample) -> Sample? {
+    var sample = Sample()
+    for document in saved.documents { sample.keep(document) }
+    sample.overlaps = saved.overlaps
+    sample
+  }
+}

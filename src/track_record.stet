@@ -23,7 +23,7 @@ const remembered_checks = 5
 const wrong_checks_to_mislead = 3
 
 // A query is kept as a hash, so that a catalog holds no text that people searched for.
-data Check { query_hash: u64, was_wrong: Bool }
+pub data Check { query_hash: u64, was_wrong: Bool }
 
 // The two kinds of error have a list each, since many outcomes can only reveal one of them, and
 // mustn't push out the evidence for the other.
