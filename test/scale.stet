@@ -1,0 +1,85 @@
+// Runs a portal of 500 archives, each sampled three times, and checks how good its choices are
+// against the archives' true contents. It prints how long each part takes.
+
+import bytes
+import random
+import scout { Catalog, Document, Query, Terms }
+
+const archive_count = 500
+const topic_count = 100
+const sample_size = 100
+const words_per_document = 100
+const archives_to_ask = 5
+
+// Half of an archive's documents are on its main topic, and the rest are on any.
+data Archive { size: Int, main_topic: Int }
+
+data PoorChoices { found: Int, possible: Int }
+
+fn Archive.topic_of(self, number: Int) -> Int {
+  if number % 2 == 0 { @main_topic } else { number / 2 % topic_count }
+}
+
+fn Archive.answers(self, topic: Int) -> Int {
+  List.filled_by(@size, number => @topic_of(number)).count(each => each == topic)
+}
+
+// As in real text, a few words are common and most are rare.
+fn Archive.document(self, number: Int) -> Document {
+  var rng = random.stream(@size, number), text = "topic{@topic_of(number)}"
+  for _ in 1..words_per_document { text.add(" word{rng.below(1 << rng.between(1, 16))}") }
+  Document { id: "{number}", text }
+}
+
+fn main() {
+  var rng = random.new(1), catalog = Catalog()
+  archives = List.filled_by(archive_count, _ => Archive {
+    size: 200 + rng.below(1 << rng.between(8, 14)),
+    main_topic: rng.below(topic_count),
+  })
+
+  var sampling = 0s
+  for at, archive in archives {
+    catalog.add_source("{at}", Terms { cost_per_query: 10, cost_per_result: 1 })
+    for _ in 0..3 {
+      documents = List.filled_by(sample_size, _ => archive.document(rng.below(archive.size)))
+      start = Clock.monotonic()
+      catalog.add_sample("{at}", documents)
+      sampling += Clock.monotonic() - start
+    }
+  }
+
+  Console.print("adding the samples: {sampling}")
+  check_choices(catalog, archives)
+  time_plan(catalog, "a rare word", Query("word30000"), 500)
+  time_plan(catalog, "three common words", Query("word0 word1 word2"), 500)
+  time_plan(catalog, "any of three common words", Query("word0 word1 word2", :any_word), 500)
+  time_plan(catalog, "an endless budget", Query("word0"), Int.max_value())
+
+  start = Clock.monotonic()
+  saved = bytes.encode(catalog)
+  loaded = bytes.try_decode<Catalog>(saved) else panic("it was just saved")
+  Console.print("saving and loading {saved.size / 1_000_000} MB: {Clock.monotonic() - start}")
+  check_choices(loaded, archives)
+}
+
+// The chosen archives have to hold 90% as many answers as the best possible choice.
+fn check_choices(catalog: Catalog, archives: [Archive]) {
+  var found = 0, possible = 0
+  for topic in 0..topic_count by 5 {
+    answers = archives.map(archive => archive.answers(topic))
+    possible += answers.sorted().last_items(archives_to_ask).sum()
+    for request in catalog.plan(Query("topic{topic}"), 1000, archives_to_ask).requests {
+      found += answers[request.source.to_int() else panic("sources are named by number")]
+    }
+  }
+
+  Console.print("the chosen archives hold {found} answers, and the best hold {possible}")
+  if found * 10 < possible * 9 { fail PoorChoices { found, possible } }
+}
+
+fn time_plan(catalog: Catalog, label: Str, query: Query, budget: Int) {
+  start = Clock.monotonic()
+  plan = catalog.plan(query, budget)
+  Console.print("{label}: {plan.requests.size} requests in {Clock.monotonic() - start}")
+}
