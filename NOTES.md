@@ -17,3 +17,44 @@
 5. An archive is never thought to be smaller than what I've already seen of it.
 6. Budget isn't left unspent while a source that the plan is considering could use it.
 7. A sample is only called misleading after real searches have contradicted it.
+
+## Other rules
+### Words
+- A word is a run of letters and digits. Case and accents are ignored, and there's no stemming.
+- Each Chinese or Japanese character is a word. Other scripts without spaces, such as Thai, aren't split.
+
+### Samples and sizes
+- A source's samples are pooled, and a document counts once. If its text changes, the latest is kept.
+- An id that's twice in one sample isn't an overlap. An empty sample changes nothing.
+- The size is Schnabel's estimate with Chapman's correction. Until two samples overlap it's
+  `:at_least`, which is a likely lower bound and not a certain one.
+- A stated size replaces the estimate. If more documents than that have been seen, the size is
+  `:at_least` the number seen.
+
+### Ranking
+- Sources rank by expected answers. A tie goes to a sampled source over an unknown one, then to the
+  larger, then to the one whose first result is cheaper, and then to the one that was added first.
+- An unknown source is planned for as if it had the mean of the sampled sources' estimates, but no
+  more than its stated size, and at least 1. In a tie, one of unknown size counts as the largest.
+- An unavailable source keeps its place in the ranking.
+
+### Dividing the budget
+- The plan considers the first `max_sources` sources that are available, and from which the whole
+  budget could buy a result. It may ask fewer.
+- A source whose sample has no hits is only considered if no source that could be asked has any. Then
+  all that are considered get equal weight.
+- Spending is in proportion to expected answers, and a source isn't asked until its share covers its
+  cost per query. So a cheap source may be asked when a costly one above it isn't. But the best source
+  is only left out if those that are asked hold more between them.
+- A sampled source isn't asked for more than its expected answers, or with no hits, for more than one
+  hit would stand for. An unknown one isn't asked for more than its stated size, or 1 if that's 0.
+  Budget that nobody can use is left unspent.
+
+### Misleading samples
+- A report is compared with what the sample predicts when the report is made. The prediction is wrong
+  if it's out by more than a factor of 3, after allowing two standard deviations for luck in the hits.
+- A sample is misleading if it was wrong in the same direction for 3 of the last 5 different queries
+  that could have shown that error. A query that's reported again replaces its earlier report.
+- Later reports can clear a sample, and so does `forget_samples`. Adding a sample doesn't.
+- A report on an unsampled source has no effect.
+- A catalog keeps a hash of each reported query, and not its text.
