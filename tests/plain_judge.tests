@@ -1,0 +1,60 @@
+// A slow, plain version of the rules in NOTES.md for judging a sample. It keeps every report, and
+// shares no code with src/track_record.stet.
+
+import scout { Bias, Outcome }
+
+// A search's outcome, with what the sample said at the time. `query` tells queries apart.
+pub data Report { query: Text, hits: Int, sampled: Int, documents: Int, outcome: Outcome }
+
+pub fn bias(reports: [Report]) -> Bias? {
+  overstates = recent_errors(reports, report => report.shows_too_high()) >= 3
+  understates = recent_errors(reports, report => report.shows_too_low()) >= 3
+  if overstates and understates { return :both }
+  if overstates { return :overstates }
+  if understates { :understates } else { none }
+}
+
+// Reads back from the latest report, until five different queries have had their say.
+fn recent_errors(reports: [Report], verdict: fn(Report) -> Bool?) -> Int {
+  var queries = List<Text>(), errors = 0
+  for report in reverse reports {
+    was_wrong = verdict(report) else continue
+    if queries.size == 5 or queries.has(report.query) { continue }
+    queries.push(report.query)
+    if was_wrong { errors += 1 }
+  }
+
+  errors
+}
+
+fn Report.shows_too_high(self) -> Bool? {
+  (promised, found) = match @outcome {
+    :total(total) => (@fewest_answers(), total)
+    :page(requested, good) => (min(@fewest_answers(), requested), good)
+  }
+
+  if promised > 0 { 3 * found < promised } else { none }
+}
+
+fn Report.shows_too_low(self) -> Bool? {
+  limit = 3 * @most_answers()
+  match @outcome {
+    :total(total) => total > limit
+    :page(_, good) if good > limit => true
+    :page(requested, _) if requested > limit => false
+    :page(_, _) => none
+  }
+}
+
+pub fn Report.fewest_answers(self) -> Int { max(@answers_for(@hits - deviations(@hits)), @hits) }
+
+pub fn Report.most_answers(self) -> Int {
+  min(@answers_for(@hits + 1 + deviations(@hits + 1)), @documents)
+}
+
+fn Report.answers_for(self, hits: Int) -> Int { (hits * @documents).ceil_div(@sampled) }
+
+// Two standard deviations of a count, rounded down.
+fn deviations(count: Int) -> Int {
+  (2.0 * F64(count).sqrt()).floor().to_int() else panic("a count isn't negative")
+}
