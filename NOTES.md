@@ -53,6 +53,7 @@
 ### Misleading samples
 - A report is compared with what the sample predicts when the report is made. The prediction is wrong
   if it's out by more than a factor of 3, after allowing two standard deviations for luck in the hits.
+- A page counts as a request for no more than the source's `max_results`, since it can't return more.
 - A sample is misleading if it was wrong in the same direction for 3 of the last 5 different queries
   that could have shown that error. A query that's reported again replaces its earlier report.
 - Later reports can clear a sample, and so does `forget_samples`. Adding a sample doesn't.

@@ -110,6 +110,17 @@ test "a sample that searches contradict is reported until it's replaced, and kee
   expect catalog.misleading().is_empty()
 }
 
+test "an archive that returns all that its terms allow hasn't contradicted its sample" {
+  var catalog = archives()
+  catalog.set_terms("state", Terms { max_results: 10 })
+  (good, is_misleading) = each((10, false), (4, false), (3, true))
+  for text in ["river", "flood", "harvest"] {
+    catalog.report("state", Query(text), :page(requested: 100, good))
+  }
+
+  expect catalog.misleading().is_empty() != is_misleading
+}
+
 test "a saved catalog carries on where it left off" {
   var catalog = archives()
   catalog.set_available("parish", false)

@@ -34,7 +34,7 @@ pub fn Source.forget_samples(edit self) {
 pub fn Source.report(edit self, name: Str, query: Query, outcome: Outcome) {
   prospect = @prospect(name, query)
   if prospect.forecast is :estimated(estimate) and prospect.size.documents() is some(documents) {
-    @track_record.add(query, estimate, documents, outcome)
+    @track_record.add(query, estimate, documents, outcome.limited_to(@terms.max_results))
   }
 }
 

@@ -12,6 +12,14 @@ pub type Outcome =
   // It was asked for `requested` results, and `good` of them were good answers.
   | page(requested: Count, good: Count)
 
+// An archive returns no more than `max_results`, so the results beyond those aren't missing.
+internal fn Outcome.limited_to(self, max_results: Count) -> Outcome {
+  match self {
+    :total(_) => self
+    :page(requested, good) => :page(min(requested, max_results), good)
+  }
+}
+
 // How a sample has misled: by promising too many answers, too few, or each for different queries.
 pub type Bias = overstates | understates | both
 

@@ -4,7 +4,14 @@
 import scout { Bias, Outcome }
 
 // A search's outcome, with what the sample said at the time. `query` tells queries apart.
-pub data Report { query: Text, hits: Int, sampled: Int, documents: Int, outcome: Outcome }
+pub data Report {
+  query: Text,
+  hits: Int,
+  sampled: Int,
+  documents: Int,
+  max_results: Int,
+  outcome: Outcome,
+}
 
 pub fn bias(reports: [Report]) -> Bias? {
   overstates = recent_errors(reports, report => report.shows_too_high()) >= 3
@@ -30,7 +37,7 @@ fn recent_errors(reports: [Report], verdict: fn(Report) -> Bool?) -> Int {
 fn Report.shows_too_high(self) -> Bool? {
   (promised, found) = match @outcome {
     :total(total) => (@fewest_answers(), total)
-    :page(requested, good) => (min(@fewest_answers(), requested), good)
+    :page(requested, good) => (min(@fewest_answers(), min(requested, @max_results)), good)
   }
 
   if promised > 0 { 3 * found < promised } else { none }
@@ -41,7 +48,7 @@ fn Report.shows_too_low(self) -> Bool? {
   match @outcome {
     :total(total) => total > limit
     :page(_, good) if good > limit => true
-    :page(requested, _) if requested > limit => false
+    :page(requested, _) if requested > limit and @max_results > limit => false
     :page(_, _) => none
   }
 }

@@ -9,9 +9,9 @@ const sample_size = 40
 // How many of the sampled documents are on each topic. There are more topics than are remembered.
 const topic_hits = [0, 0, 0, 0, 1, 2, 5, 9, 20, 40]
 
-fn catalog_with(documents: Int) -> Catalog {
+fn catalog_with(documents: Int, max_results: Int) -> Catalog {
   var catalog = Catalog()
-  catalog.add_source("state", Terms { max_results: 1_000_000 })
+  catalog.add_source("state", Terms { max_results })
   catalog.set_size("state", documents)
   catalog.add_sample("state", List.filled_by(sample_size, number => {
     var text = ""
@@ -28,13 +28,14 @@ fn catalog_with(documents: Int) -> Catalog {
 fn bias_of(catalog: Catalog) -> Bias? { catalog.misleading().first()?.bias }
 
 // The numbers are on either side of the points at which a verdict changes.
-fn draw_report(edit rng: random.Rng, documents: Int) -> Report {
+fn draw_report(edit rng: random.Rng, documents: Int, max_results: Int) -> Report {
   topic = rng.below(topic_hits.size)
   report = Report {
     query: "topic{topic}",
     hits: topic_hits[topic],
     sampled: sample_size,
     documents,
+    max_results,
     outcome: :total(0),
   }
 
@@ -51,9 +52,10 @@ fn draw_report(edit rng: random.Rng, documents: Int) -> Report {
 fn check_series(seed: Int, length: Int) -> List<Bias?> {
   var rng = random.new(seed), reports = List<Report>(), biases = List<Bias?>()
   documents = sample_size + rng.below(1 << rng.between(0, 14))
-  var catalog = catalog_with(documents)
+  max_results = 1 + rng.below(1 << rng.between(0, 20))
+  var catalog = catalog_with(documents, max_results)
   for _ in 0..length {
-    report = draw_report(edit rng, documents)
+    report = draw_report(edit rng, documents, max_results)
     catalog.report("state", Query(report.query), report.outcome)
     reports.push(report)
     expect bias_of(catalog) == plain_judge.bias(reports)
@@ -76,7 +78,7 @@ test "a long series of reports comes to every verdict" {
 test "searches that find between a third and three times the forecast never condemn it" (
   seed: Int,
 ) {
-  var rng = random.new(seed), catalog = catalog_with(sample_size + rng.below(10_000))
+  var rng = random.new(seed), catalog = catalog_with(sample_size + rng.below(10_000), 20)
   for topic in 0..topic_hits.size {
     query = Query("topic{topic}")
     :estimated(estimate) = catalog.plan(query, 0).ranking[0].forecast else panic("it's sampled")
@@ -85,7 +87,7 @@ test "searches that find between a third and three times the forecast never cond
     outcome: Outcome = if rng.below(2) == 0 {
       :total(total)
     } else {
-      :page(requested, min(requested, total))
+      :page(requested, min(min(requested, 20), total))
     }
 
     catalog.report("state", query, outcome)
