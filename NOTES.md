@@ -56,6 +56,7 @@
 - A page counts as a request for no more than the source's `max_results`, since it can't return more.
 - A sample is misleading if it was wrong in the same direction for 3 of the last 5 different queries
   that could have shown that error. A query that's reported again replaces its earlier report.
+  A query of one word is the same query with either matching.
 - Later reports can clear a sample, and so does `forget_samples`. Adding a sample doesn't.
 - A report on an unsampled source has no effect.
 - A catalog keeps a hash of each reported query, and not its text.

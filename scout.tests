@@ -121,6 +121,17 @@ test "an archive that returns all that its terms allow hasn't contradicted its s
   expect catalog.misleading().is_empty() != is_misleading
 }
 
+test "a search for one word counts once against a sample, whatever its matching" {
+  var catalog = archives()
+  for query in [Query("flood"), Query("flood", :any_word), Query("river flood")] {
+    catalog.report("state", query, :total(0))
+  }
+
+  expect catalog.misleading().is_empty()
+  catalog.report("state", Query("river flood", :any_word), :total(0))
+  expect catalog.misleading().size == 1
+}
+
 test "a saved catalog carries on where it left off" {
   var catalog = archives()
   catalog.set_available("parish", false)

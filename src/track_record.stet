@@ -1,7 +1,7 @@
 // Compares what a sample predicted with what real searches found.
 
 import fnv
-import ./query { Query }
+import ./query { Matching, Query }
 import ./ranking { Estimate, scale_up }
 import ./sizing { Count }
 
@@ -45,7 +45,7 @@ pub fn TrackRecord.add(
   documents: Count,
   outcome: Outcome,
 ) {
-  query_hash = fnv.hash_64("{query.matching} {query.words.join(" ")}")
+  query_hash = hash_of(query)
   if was_too_high(estimate, documents, outcome) is some(was_wrong) {
     remember(edit @too_high, Check { query_hash, was_wrong })
   }
@@ -63,6 +63,12 @@ pub fn TrackRecord.bias(self) -> Bias? {
     (false, true) => :understates
     (false, false) => none
   }
+}
+
+// With one word, both ways of matching are the same search.
+pub fn hash_of(query: Query) -> u64 {
+  matching: Matching = if query.words.size == 1 { :all_words } else { query.matching }
+  fnv.hash_64("{matching} {query.words.join(" ")}")
 }
 
 fn is_often_wrong(checks: [Check]) -> Bool {
