@@ -1,3 +1,5 @@
+import /tests/plain_shares
+
 fn bid(weight: PositiveCount, per_query: Count, per_result: Count, most: Count = 1000) -> Bid {
   Bid { terms: Terms { cost_per_query: per_query, cost_per_result: per_result }, weight, most }
 }
@@ -41,50 +43,13 @@ test "the largest numbers neither overflow nor take long" {
 type Small = Int where 0 <= it <= 12
 type SmallWeight = Int where 1 <= it <= 30
 
-fn plain_cost(bid: Bid, results: Int) -> Int {
-  if results == 0 {
-    0
-  } else {
-    bid.terms.cost_per_query + bid.terms.cost_per_result * results
-  }
-}
-
-// Buys one result at a time, looking at every bid for each.
-fn buy_one_by_one(bids: [Bid], budget: Int, take start: List<Int>) -> List<Int> {
-  var results = start
-  loop {
-    spent = List.filled_by(bids.size, at => plain_cost(bids[at], results[at]))
-    next_costs = List.filled_by(bids.size, at => plain_cost(bids[at], results[at] + 1))
-    possible = List
-      .filled_by(bids.size, at => at)
-      .filter(
-        at => results[at] < bids[at].most and spent.sum() - spent[at] + next_costs[at] <= budget
-      )
-
-    best = possible.min_by(at => F64(next_costs[at]) / F64(bids[at].weight)) else return results
-    results[best] += 1
-  }
-}
-
-fn plain_divide(bids: [Bid], budget: Int) -> List<Int> {
-  var start = List.filled(bids.size, 0)
-  results = buy_one_by_one(bids, budget, start)
-  best = bids.first() else return results
-  funded = List.filled_by(bids.size, at => if results[at] > 0 { bids[at].weight } else { 0 })
-  could_be_asked = best.most > 0 and plain_cost(best, 1) <= budget
-  if results[0] > 0 or not could_be_asked or funded.sum() > best.weight { return results }
-
-  start[0] = 1
-  buy_one_by_one(bids, budget, start)
-}
-
 test "it agrees with buying one result at a time" (
   rows: List<(SmallWeight, Small, Small, Small)>,
   budget: u8,
 ) {
   bids =
     rows.map(((weight, per_query, per_result, most)) => bid(weight, per_query, per_result, most))
-  expect divide(bids, budget).map(results => Int(results)) == plain_divide(bids, budget)
+  expect divide(bids, budget).map(results => Int(results)) == plain_shares.divide(bids, budget)
 }
 
 test "on the same terms, the heavier bid never gets less" (

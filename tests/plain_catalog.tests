@@ -1,0 +1,132 @@
+// A slow, plain version of a Catalog, written from NOTES.md. It keeps all that it's told, and works
+// everything out afresh. It uses the package's types, and none of its functions.
+
+import scout { ArchiveSize, Document, Estimate, Forecast, Outcome, Query, Request, Terms }
+import /src/shares { Bid }
+import ./plain_judge { Report }
+import ./plain_shares
+
+pub data Archive {
+  name: Text,
+  terms: Terms,
+  is_available: Bool = true,
+  stated_size: Int? = none,
+  draws: List<List<Document>> = [],
+  reports: List<Report> = [],
+}
+
+// The latest text of each document.
+fn pooled(draws: [List<Document>]) -> Map<Text, Text> {
+  var texts = Map<Text, Text>()
+  for draw in draws {
+    for document in draw { texts[document.id] = document.text }
+  }
+
+  texts
+}
+
+pub fn Archive.size(self) -> ArchiveSize {
+  seen = pooled(@draws).size
+  if @stated_size is some(size) {
+    return if size < seen { :at_least(seen) } else { :stated(size) }
+  }
+
+  if seen == 0 { return :unknown }
+
+  var pairs = 0, repeats = 0
+  for at in 0..@draws.size {
+    earlier = pooled(@draws[..at])
+    for id, _ in pooled(@draws[at..at + 1]) {
+      pairs += earlier.size
+      if earlier.has(id) { repeats += 1 }
+    }
+  }
+
+  if repeats == 0 { :at_least(max(pairs, seen)) } else { :about(max(pairs / (repeats + 1), seen)) }
+}
+
+fn Archive.documents(self) -> Int {
+  match @size() {
+    :unknown => Int.max_value()
+    :stated(count) | :about(count) | :at_least(count) => count
+  }
+}
+
+pub fn Archive.forecast(self, query: Query) -> Forecast {
+  texts = pooled(@draws)
+  if texts.is_empty() { return :unknown }
+  hits = texts.count((_, text) => match query.matching {
+    :all_words => query.words.all(word => text.words().has(word))
+    :any_word => query.words.any(word => text.words().has(word))
+  })
+
+  answers = (hits * @documents()).ceil_div(texts.size)
+  :estimated(Estimate { hits, sampled: texts.size, answers })
+}
+
+pub fn Archive.report(edit self, query: Query, outcome: Outcome) {
+  :estimated(estimate) = @forecast(query) else return
+  @reports.push(Report {
+    query: query.words.join(if query.matching == :all_words { " and " } else { " or " }),
+    hits: estimate.hits,
+    sampled: estimate.sampled,
+    documents: @documents(),
+    max_results: @terms.max_results,
+    outcome,
+  })
+}
+
+fn Archive.weight(self, archives: [Archive], query: Query) -> Int {
+  if @forecast(query) is :estimated(estimate) { return estimate.answers }
+  known = archives.filter_map(archive => archive.estimate(query)?.answers)
+  if known.is_empty() { 1 } else { max(min(known.sum() / known.size, @documents()), 1) }
+}
+
+fn Archive.estimate(self, query: Query) -> Estimate? {
+  if @forecast(query) is :estimated(estimate) { estimate } else { none }
+}
+
+fn Archive.most_results(self, query: Query) -> Int {
+  useful = match @forecast(query) {
+    :unknown => max(@documents(), 1)
+    :estimated(estimate) => (max(estimate.hits, 1) * @documents()).ceil_div(estimate.sampled)
+  }
+
+  min(useful, @terms.max_results)
+}
+
+pub fn ranking(archives: [Archive], query: Query) -> List<Archive> {
+  // The sorts are stable, so the last one matters most.
+  archives
+    .sorted_by(archive => plain_shares.cost(archive.terms, 1))
+    .sorted_by(archive => -archive.documents())
+    .sorted_by(archive => archive.estimate(query) is none)
+    .sorted_by(archive => -archive.weight(archives, query))
+}
+
+pub fn requests(ranked: [Archive], query: Query, budget: Int, max_sources: Int?) -> List<Request> {
+  var considered =
+    ranked.filter(archive => archive.is_available and plain_shares.cost(archive.terms, 1) <= budget)
+  has_hits = considered.any(archive => archive.estimate(query) is some(found) and found.hits > 0)
+  if has_hits {
+    considered.retain(archive => archive.estimate(query)?.hits != 0)
+  }
+
+  if max_sources is some(limit) { considered.truncate(limit) }
+
+  bids = considered.map(archive => Bid {
+    terms: archive.terms,
+    weight: if has_hits { archive.weight(ranked, query) } else { 1 },
+    most: archive.most_results(query),
+  })
+
+  var made = List<Request>()
+  for at, results in plain_shares.divide(bids, budget) {
+    cost = plain_shares.cost(considered[at].terms, results)
+    if results > 0 {
+      made.push(Request { source: considered[at].name, results, cost })
+    }
+  }
+
+  made
+}
