@@ -1,0 +1,44 @@
+// Loading bytes that this version of the package didn't write.
+
+import bytes
+import scout { Catalog, Document, Misleading, Query, Request }
+
+// The first version saved this. "state" has two documents, "River flood" and "Café", and searches
+// for "river", "flood" and any of "river cafe" found nothing. "attic" is unavailable.
+const saved: [u8] = embed "first_version.catalog"
+
+test "a catalog that the first version saved still means the same" {
+  var catalog = bytes.try_decode<Catalog>(saved) else panic("it should load")
+  expect catalog.size_of("state") == :about(2) and catalog.size_of("attic") == :stated(40)
+
+  plan = catalog.plan(Query("cafe"), 100)
+  expect plan.requests == [Request { source: "state", results: 1, cost: 7 }]
+  expect plan.misleading == [Misleading { source: "state", bias: :overstates }]
+
+  // This only clears the sample if the query's hash is still the one that was saved.
+  catalog.report("state", each(Query("flood"), Query("river cafe", :any_word)), :total(1))
+  expect catalog.misleading().is_empty()
+}
+
+test "bytes that are cut short are refused" {
+  for size in 0..saved.size { expect bytes.try_decode<Catalog>(saved[..size]) is none }
+}
+
+test "with any one bit flipped, a catalog is refused or still works" {
+  var loaded = 0
+  for bit in 0..saved.size * 8 {
+    var damaged = copy saved
+    damaged[bit / 8] ^= u8(1 << (bit % 8))
+    var catalog = bytes.try_decode<Catalog>(damaged) else continue
+    loaded += 1
+    for name in catalog.source_names() {
+      catalog.add_sample(name, [Document { id: "1", text: "drought" }])
+      catalog.report(name, Query("drought"), :total(1))
+    }
+
+    plan = catalog.plan(Query("drought"), 100)
+    expect plan.ranking.all(prospect => prospect.forecast is :estimated(found) and found.hits == 1)
+  }
+
+  expect loaded > 0
+}
