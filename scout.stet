@@ -59,19 +59,43 @@ pub DuplicateSource is Shown {
 }
 
 pub type Catalog { sources: Map<Text, Source> }
+  // Only `set_available` brings a source back.
+  claim every pub method except [set_available] {
+    every name, source in @sources {
+      if (old @sources).get(name) is some(before) { source.is_available == before.is_available }
+    }
+  }
 
 // Sampling is costly, so a catalog can be saved with `bytes.encode`.
 pub Catalog is Bytes
 
-pub fn Catalog.new() -> Catalog { Catalog { sources: Map() } }
+pub fn Catalog.new() -> Catalog {
+  claim result.sources.is_empty()
+
+  Catalog { sources: Map() }
+}
 
 // The new source is available, and unknown until it's sampled.
 pub fn Catalog.add_source(edit self, name: Str, terms: Terms = Terms {}) fails DuplicateSource {
+  claim fails == (old @sources).has(name)
+  claim @differs_only_in(name, old self)
+  claim if fails { identical(self, old self) }
+  claim if succeeds {
+    @sources.get(name) is some(source)
+      and source.terms == terms
+      and source.is_available
+      and source.stated_size is none
+      and source.is_untried()
+  }
+
   if @sources.has(name) { fail DuplicateSource { name } }
   @sources[name] = Source { terms, sample: sample.Sample() }
 }
 
 pub fn Catalog.remove_source(edit self, name: Str) fails NoSuchSource {
+  claim fails == not (old @sources).has(name)
+  claim not @sources.has(name) and @differs_only_in(name, old self)
+
   if not @sources.has(name) { fail NoSuchSource { name } }
   @sources.retain((other, _) => other != name)  // This keeps the order, which settles ties.
 }
@@ -80,33 +104,63 @@ pub fn Catalog.remove_source(edit self, name: Str) fails NoSuchSource {
 pub fn Catalog.source_names(self) -> List<Text> { @sources.keys() }
 
 pub fn Catalog.set_terms(edit self, name: Str, terms: Terms) fails NoSuchSource {
+  claim fails == not (old @sources).has(name)
+  claim @is_edit_of(old self, name, (before, after) => identical(after, Source { ..before, terms }))
+
   @source(name).terms = terms
 }
 
 pub fn Catalog.set_available(edit self, name: Str, is_available: Bool) fails NoSuchSource {
   claim fails == not (old @sources).has(name)
   claim if succeeds { @sources.get(name)?.is_available == is_available }
+  claim @is_edit_of(old self, name, (before, after) => identical(after, Source {
+    ..before,
+    is_available,
+  }))
 
   @source(name).is_available = is_available
 }
 
 // For an archive that says how many documents it has. With none, its size is estimated again.
 pub fn Catalog.set_size(edit self, name: Str, documents: Count?) fails NoSuchSource {
+  claim fails == not (old @sources).has(name)
+  claim @is_edit_of(old self, name, (before, after) => identical(after, Source {
+    ..before,
+    stated_size: documents,
+  }))
+
   @source(name).stated_size = documents
 }
 
 // Adds one random sample of an archive. Draw each sample afresh, and don't leave out documents that
 // earlier ones had, since the repeats are what show the archive's size.
 pub fn Catalog.add_sample(edit self, name: Str, documents: [Document]) fails NoSuchSource {
+  claim fails == not (old @sources).has(name)
+  claim @is_edit_of(old self, name, (before, after) => {
+    identical(after, Source { ..before, sample: after.sample })
+      and after.sample.is_pool_of(before.sample, documents)
+  })
+
   @source(name).sample.add(documents)
 }
 
 // Makes a source unknown again, so that it can be sampled from the start.
 pub fn Catalog.forget_samples(edit self, name: Str) fails NoSuchSource {
+  claim fails == not (old @sources).has(name)
+  claim @is_edit_of(old self, name, (before, after) => {
+    identical(after, Source { ..before, sample: after.sample, track_record: after.track_record })
+      and after.is_untried()
+  })
+
   @source(name).forget_samples()
 }
 
-pub fn Catalog.size_of(self, name: Str) -> ArchiveSize fails NoSuchSource { @source(name).size() }
+pub fn Catalog.size_of(self, name: Str) -> ArchiveSize fails NoSuchSource {
+  claim fails == not @sources.has(name)
+  claim if succeeds { (result.documents() else 0) >= @sources[name].sample.size() }
+
+  @source(name).size()
+}
 
 // Ranks the sources for a query, and divides the budget among at most `max_sources` of them.
 pub fn Catalog.plan(self, query: Query, budget: Count, max_sources: Count? = none) -> Plan {
@@ -142,6 +196,11 @@ pub fn Catalog.plan(self, query: Query, budget: Count, max_sources: Count? = non
 
 // Says what a source really had for a query, so that its sample can be judged.
 pub fn Catalog.report(edit self, name: Str, query: Query, outcome: Outcome) fails NoSuchSource {
+  claim fails == not (old @sources).has(name)
+  claim @is_edit_of(old self, name, (before, after) => {
+    identical(after, Source { ..before, track_record: after.track_record })
+  })
+
   @source(name).report(name, query, outcome)
 }
 
@@ -177,4 +236,24 @@ pub spec fn Catalog.is_ranked_by(self, ranked: [Prospect]) -> Bool {
     and every i in 0..ranked.size {
       every j in i + 1..ranked.size { ranking.may_rank_above(ranked[i], ranked[j]) }
     }
+}
+
+// The source with this name, if there is one, has changed in the given way, and no other has.
+spec fn Catalog.is_edit_of(
+  self,
+  earlier: Catalog,
+  name: Str,
+  is_change: fn(Source, Source) -> Bool,
+) -> Bool {
+  before = earlier.sources.get(name) else return identical(self, earlier)
+  @sources.keys() == earlier.sources.keys()
+    and @differs_only_in(name, earlier)
+    and @sources.get(name) is some(after)
+    and is_change(before, after)
+}
+
+pub spec fn Catalog.differs_only_in(self, name: Str, earlier: Catalog) -> Bool {
+  every other: Text {
+    other == name or identical(@sources.get(other), earlier.sources.get(other))
+  }
 }

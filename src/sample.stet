@@ -21,6 +21,8 @@ pub fn Sample.size(self) -> Size { @entries.size }
 
 // Adds the documents from one independent draw.
 pub fn Sample.add(edit self, documents: [Document]) {
+  claim @is_pool_of(old self, documents)
+
   // A document that's twice in one draw isn't an overlap between draws.
   ids = Set.of(documents.map(document => document.id[..]))
   @overlaps.record(@entries.size, ids.size, ids.count(id => @entries.has(id)))
@@ -60,5 +62,12 @@ pub Sample is StandIn {
     for document in saved.documents { sample.keep(document) }
     sample.overlaps = saved.overlaps
     sample
+  }
+}
+
+// It has the ids of the earlier sample and of the documents, and no others.
+pub spec fn Sample.is_pool_of(self, earlier: Sample, documents: [Document]) -> Bool {
+  every id: Text {
+    @entries.has(id) == (earlier.entries.has(id) or documents.any(document => document.id == id))
   }
 }

@@ -3,7 +3,7 @@
 import ./query { Query }
 import ./ranking { Prospect }
 import ./sample { Sample }
-import ./sizing { ArchiveSize, Count, archive_size }
+import ./sizing { ArchiveSize, Count, Overlaps, archive_size }
 import ./terms { Terms }
 import ./track_record { Outcome, TrackRecord }
 
@@ -46,4 +46,9 @@ pub spec fn Source.is_described_by(self, prospect: Prospect) -> Bool {
       :unknown => @sample.size() == 0
       :estimated(estimate) => estimate.sampled == @sample.size() > 0
     }
+}
+
+// It has no samples, and no reports.
+pub spec fn Source.is_untried(self) -> Bool {
+  @sample.size() == 0 and @sample.overlaps == Overlaps {} and @track_record == TrackRecord {}
 }
