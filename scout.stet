@@ -66,6 +66,13 @@ pub type Catalog { sources: Map<Text, Source> }
     }
   }
 
+  // Only `report` counts anything against a sample.
+  claim every pub method except [report] {
+    every name, source in @sources {
+      source.is_untried() or source.track_record == (old @sources).get(name)?.track_record
+    }
+  }
+
 // Sampling is costly, so a catalog can be saved with `bytes.encode`.
 pub Catalog is Bytes
 
@@ -182,7 +189,8 @@ pub fn Catalog.plan(self, query: Query, budget: Count, max_sources: Count? = non
     }
   }
 
-  claim @is_ranked_by(result.ranking)
+  claim @is_ranked_by(result.ranking, query)
+  claim @is_judged_by(result.misleading)
 
   ranked = @rank(query)
   chosen = requests.choose(ranked, budget, max_sources else ranked.size)
@@ -197,15 +205,19 @@ pub fn Catalog.plan(self, query: Query, budget: Count, max_sources: Count? = non
 // Says what a source really had for a query, so that its sample can be judged.
 pub fn Catalog.report(edit self, name: Str, query: Query, outcome: Outcome) fails NoSuchSource {
   claim fails == not (old @sources).has(name)
-  claim @is_edit_of(old self, name, (before, after) => {
-    identical(after, Source { ..before, track_record: after.track_record })
-  })
+  claim @is_edit_of(
+    old self,
+    name,
+    (before, after) => after.is_after_report(before, query, outcome),
+  )
 
   @source(name).report(name, query, outcome)
 }
 
 // The sources whose samples recent reports have contradicted.
 pub fn Catalog.misleading(self) -> List<Misleading> {
+  claim @is_judged_by(result)
+
   @sources.filter_map((name, source) => Misleading {
     source: name,
     bias: try source.track_record.bias(),
@@ -213,7 +225,7 @@ pub fn Catalog.misleading(self) -> List<Misleading> {
 }
 
 fn Catalog.rank(self, query: Query) -> List<Prospect> {
-  claim @is_ranked_by(result)
+  claim @is_ranked_by(result, query)
 
   var prospects = @sources.map((name, source) => source.prospect(name, query))
   ranking.rank(edit prospects)
@@ -225,16 +237,26 @@ fn Catalog.source(self, name: Str) -> edit Source fails NoSuchSource {
 }
 
 // Each source is listed once, as it really is, and in an order that keeps the ranking's promises.
-pub spec fn Catalog.is_ranked_by(self, ranked: [Prospect]) -> Bool {
+pub spec fn Catalog.is_ranked_by(self, ranked: [Prospect], query: Query) -> Bool {
   ranked.size == @sources.size
     and (every name, _ in @sources {
       any prospect in ranked { prospect.source == name }
     })
     and (every prospect in ranked {
-      @sources.get(prospect.source) is some(source) and source.is_described_by(prospect)
+      @sources.get(prospect.source) is some(source) and source.is_described_by(prospect, query)
     })
     and every i in 0..ranked.size {
       every j in i + 1..ranked.size { ranking.may_rank_above(ranked[i], ranked[j]) }
+    }
+}
+
+// The sources that are listed are exactly those whose track records condemn their samples.
+pub spec fn Catalog.is_judged_by(self, listed: [Misleading]) -> Bool {
+  (every entry in listed {
+    @sources.get(entry.source) is some(source) and source.track_record.supports(entry.bias)
+  })
+    and every name, source in @sources {
+      source.track_record.supports(none) or listed.any(entry => entry.source == name)
     }
 }
 

@@ -17,12 +17,8 @@ pub type Prospect {
   pub readonly size: ArchiveSize,
   pub readonly forecast: Forecast,
 }
-  // The estimate is the sample's rate of hits times the archive's size, rounded up.
   claim if @forecast is :estimated(estimate) {
-    estimate.sampled > 0
-      and @size.documents() is some(documents)
-      and estimate.sampled <= documents
-      and estimate.answers == (estimate.hits * documents).ceil_div(estimate.sampled)
+    @size.documents() is some(documents) and estimate.is_scaled_to(documents)
   }
 
 internal fn Prospect.new(
@@ -95,6 +91,13 @@ internal fn Prospect.weight(self, typical: PositiveCount) -> Count {
 }
 
 internal fn Prospect.possible_documents(self) -> Count { @size.documents() else Int.max_value() }
+
+// The estimate is the sample's rate of hits times the archive's size, rounded up.
+internal spec fn Estimate.is_scaled_to(self, documents: Int) -> Bool {
+  @hits <= @sampled
+    and 0 < @sampled <= documents
+    and @answers == (@hits * documents).ceil_div(@sampled)
+}
 
 // What the ranking promises about any two sources, whatever they cost.
 pub spec fn may_rank_above(higher: Prospect, lower: Prospect) -> Bool {

@@ -45,6 +45,15 @@ pub fn TrackRecord.add(
   documents: Count,
   outcome: Outcome,
 ) {
+  proved require estimate.is_scaled_to(documents)
+
+  claim @is_fair_update_of(old self, query, estimate.answers, outcome)
+
+  // The plainest errors are always counted.
+  spec error = Check { query_hash: hash_of(query), was_wrong: true }
+  claim if estimate.hits > 0 and outcome is :total(0) { @too_high.last() == error }
+  claim if outcome is :total(total) and total > 3 * documents { @too_low.last() == error }
+
   query_hash = hash_of(query)
   if was_too_high(estimate, documents, outcome) is some(was_wrong) {
     remember(edit @too_high, Check { query_hash, was_wrong })
@@ -57,6 +66,8 @@ pub fn TrackRecord.add(
 
 // Returns none unless the sample has proved misleading.
 pub fn TrackRecord.bias(self) -> Bias? {
+  claim @supports(result)
+
   match (is_often_wrong(@too_high), is_often_wrong(@too_low)) {
     (true, true) => :both
     (true, false) => :overstates
@@ -77,6 +88,9 @@ fn is_often_wrong(checks: [Check]) -> Bool {
 
 // A query that's repeated replaces its earlier check, so one popular fluke can't condemn a sample.
 fn remember(edit checks: List<Check>, latest: Check) {
+  claim gains_at_most(checks, old checks, latest.query_hash, latest.was_wrong)
+  claim checks.last() == latest
+
   checks.retain(check => check.query_hash != latest.query_hash)
   checks.push(latest)
   if checks.size > remembered_checks { _ = checks.remove(0) }
@@ -85,6 +99,10 @@ fn remember(edit checks: List<Check>, latest: Check) {
 // Returns none if the outcome couldn't have shown it either way. The sample is only held to the
 // hits that luck can't explain, and to the documents that it has itself.
 fn was_too_high(estimate: Estimate, documents: Count, outcome: Outcome) -> Bool? {
+  proved require estimate.is_scaled_to(documents)
+
+  claim if result == true { is_far_below(outcome, estimate.answers) }
+
   if estimate.hits == 0 { return none }
   sure_hits = max(estimate.hits - luck(estimate.hits), 0)
   fewest = max(scale_up(sure_hits, estimate.sampled, documents), estimate.hits)
@@ -98,6 +116,10 @@ fn was_too_high(estimate: Estimate, documents: Count, outcome: Outcome) -> Bool?
 
 // Likewise, but here the sample is allowed to have missed some hits, even if it had none.
 fn was_too_low(estimate: Estimate, documents: Count, outcome: Outcome) -> Bool? {
+  proved require estimate.is_scaled_to(documents)
+
+  claim if result == true { is_far_above(outcome, estimate.answers) }
+
   possible_hits = min(estimate.hits + 1 + luck(estimate.hits + 1), estimate.sampled)
   most = scale_up(possible_hits, estimate.sampled, documents)
   limit = i128(most) * tolerance
@@ -109,3 +131,48 @@ fn was_too_low(estimate: Estimate, documents: Count, outcome: Outcome) -> Bool? 
 
 // How far chance alone may move a count of hits: two standard deviations of a Poisson count.
 fn luck(hits: Int) -> Int { (4 * hits).isqrt() }
+
+// The claims below have their own numbers, so that a slip in a constant above would break them.
+
+// A sample is called misleading exactly when it has three errors of one kind against it.
+pub spec fn TrackRecord.supports(self, bias: Bias?) -> Bool {
+  (bias is some(:overstates | :both)) == (errors(@too_high) >= 3)
+    and (bias is some(:understates | :both)) == (errors(@too_low) >= 3)
+}
+
+// A search only adds an error if it contradicted the `answers` that were forecast, in that
+// direction.
+pub spec fn TrackRecord.is_fair_update_of(
+  self,
+  earlier: TrackRecord,
+  query: Query,
+  answers: Int,
+  outcome: Outcome,
+) -> Bool {
+  gains_at_most(@too_high, earlier.too_high, hash_of(query), is_far_below(outcome, answers))
+    and gains_at_most(@too_low, earlier.too_low, hash_of(query), is_far_above(outcome, answers))
+}
+
+// There's at most one new error, which is this query's, and no query has come to count twice.
+spec fn gains_at_most(checks: [Check], earlier: [Check], query_hash: u64, may_gain: Bool) -> Bool {
+  errors(checks) <= errors(earlier) + Int(may_gain)
+    and (every check in checks { check.query_hash == query_hash or earlier.has(check) })
+    and if has_no_repeats(earlier) { has_no_repeats(checks) }
+}
+
+spec fn errors(checks: [Check]) -> Int { checks.count(check => check.was_wrong) }
+
+spec fn has_no_repeats(checks: [Check]) -> Bool { checks.all_distinct(check => check.query_hash) }
+
+spec fn is_far_below(outcome: Outcome, answers: Int) -> Bool {
+  match outcome {
+    :total(total) => 3 * total < answers
+    :page(requested, good) => 3 * good < answers and 3 * good < requested
+  }
+}
+
+spec fn is_far_above(outcome: Outcome, answers: Int) -> Bool {
+  match outcome {
+    :total(found) | :page(_, found) => found > 3 * answers
+  }
+}
