@@ -189,6 +189,10 @@ pub fn Catalog.plan(self, query: Query, budget: Count, max_sources: Count? = non
     }
   }
 
+  // The requests follow from the ranking that's returned with them.
+  spec considered = requests.considered(result.ranking, budget, max_sources else @sources.size)
+  claim requests.fills(result.requests, considered, budget)
+
   claim @is_ranked_by(result.ranking, query)
   claim @is_judged_by(result.misleading)
 
@@ -239,6 +243,7 @@ fn Catalog.source(self, name: Str) -> edit Source fails NoSuchSource {
 // Each source is listed once, as it really is, and in an order that keeps the ranking's promises.
 pub spec fn Catalog.is_ranked_by(self, ranked: [Prospect], query: Query) -> Bool {
   ranked.size == @sources.size
+    and ranked.all_distinct(prospect => prospect.source)
     and (every name, _ in @sources {
       any prospect in ranked { prospect.source == name }
     })

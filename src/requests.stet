@@ -9,8 +9,11 @@ pub data Request { source: Text, results: PositiveCount, cost: Count }
 
 // Returns the requests in the order of the ranking.
 pub fn choose(ranked: [Prospect], budget: Count, max_sources: Count) -> List<Request> {
+  proved require ranked.all_distinct(prospect => prospect.source)
+
   claim result.sum(request => request.cost) <= budget
   claim result.size <= max_sources
+  claim fills(result, considered(ranked, budget, max_sources), budget)
   claim every request in result {
     any prospect in ranked { is_allowed(request, prospect) }
   }
@@ -36,6 +39,10 @@ fn shortlist(
   max_sources: Count,
   is_blind: Bool,
 ) -> List<Prospect> {
+  proved require is_blind == not has_hits_in_reach(ranked, budget)
+
+  claim result == considered(ranked, budget, max_sources)
+  claim if ranked.all_distinct(each => each.source) { result.all_distinct(each => each.source) }
   claim result.size <= max_sources
   claim every prospect in result { ranked.has(prospect) and is_in_reach(prospect, budget) }
   claim if result.is_empty() and max_sources > 0 {
@@ -54,14 +61,16 @@ fn shortlist(
 }
 
 fn fund(chosen: [Prospect], bids: [Bid], budget: Count) -> List<Request> {
-  proved require bids.size == chosen.size
+  proved require bids.size == chosen.size and chosen.all_distinct(prospect => prospect.source)
   proved require every at, each in chosen {
     is_in_reach(each, budget)
       and bids[at].terms == each.terms
       and 1 <= bids[at].most <= each.terms.max_results
+      and bids[at].most == useful_results(each)
   }
 
   claim result.sum(request => request.cost) <= budget
+  claim fills(result, chosen, budget)
   claim result.size <= chosen.size and result.is_empty() == chosen.is_empty()
   claim every request in result {
     any prospect in chosen { is_allowed(request, prospect) }
@@ -71,6 +80,14 @@ fn fund(chosen: [Prospect], bids: [Bid], budget: Count) -> List<Request> {
   var requests = List<Request>()
   for at, results in granted {
     invariant requests.sum(request => request.cost) == shares.total_cost(bids, granted[..at])
+    invariant requests.size <= at and requests.all_distinct(request => request.source)
+    invariant every request in requests {
+      any i in 0..at { is_allowed(request, chosen[i]) }
+    }
+
+    invariant every i, prospect in chosen {
+      results_from(requests, prospect) == if i < at { granted[i] } else { 0 }
+    }
 
     if results == 0 { continue }
     Prospect { source, terms, .. } = chosen[at]
@@ -81,6 +98,8 @@ fn fund(chosen: [Prospect], bids: [Bid], budget: Count) -> List<Request> {
 }
 
 fn bid(prospect: Prospect, weight: PositiveCount) -> Bid {
+  claim result.most == useful_results(prospect)
+
   Bid {
     terms: prospect.terms,
     weight,
@@ -118,4 +137,53 @@ pub spec fn is_allowed(request: Request, prospect: Prospect) -> Bool {
 // The source is available, and the budget could pay for one result from it.
 pub spec fn is_in_reach(prospect: Prospect, budget: Int) -> Bool {
   prospect.is_available and prospect.terms.charge(1) <= budget
+}
+
+// The sources that a plan considers. An unknown source is never left out for want of hits.
+pub spec fn considered(ranked: [Prospect], budget: Int, max_sources: Count) -> [Prospect] {
+  is_picky = has_hits_in_reach(ranked, budget)
+  candidates =
+    ranked.filter(each => is_in_reach(each, budget) and not (is_picky and seems_empty(each)))
+  candidates[..min(candidates.size, max_sources)]
+}
+
+spec fn has_hits_in_reach(ranked: [Prospect], budget: Int) -> Bool {
+  any each in ranked {
+    is_in_reach(each, budget) and each.forecast is :estimated(estimate) and estimate.hits > 0
+  }
+}
+
+spec fn seems_empty(prospect: Prospect) -> Bool {
+  prospect.forecast is :estimated(estimate) and estimate.hits == 0
+}
+
+// Only the chosen sources are asked, and only once. Each is asked for all that's useful, unless
+// what's left of the budget couldn't buy another result from it.
+pub spec fn fills(requests: [Request], chosen: [Prospect], budget: Int) -> Bool {
+  left = budget - requests.sum(request => request.cost)
+  requests.all_distinct(request => request.source)
+    and (every request in requests {
+      any prospect in chosen { is_allowed(request, prospect) }
+    })
+    and every prospect in chosen { is_filled(prospect, results_from(requests, prospect), left) }
+}
+
+spec fn is_filled(prospect: Prospect, results: Int, left: Int) -> Bool {
+  next_cost = prospect.terms.charge(results + 1) - prospect.terms.charge(results)
+  results == useful_results(prospect) or (results < useful_results(prospect) and next_cost > left)
+}
+
+// How many results the requests ask of this source in all.
+pub spec fn results_from(requests: [Request], prospect: Prospect) -> Int {
+  requests.sum(request => if request.source == prospect.source { request.results } else { 0 })
+}
+
+spec fn useful_results(prospect: Prospect) -> Int {
+  documents = prospect.size.documents() else return prospect.terms.max_results
+  held = match prospect.forecast {
+    :unknown => documents
+    :estimated(estimate) => (max(estimate.hits, 1) * documents).ceil_div(estimate.sampled)
+  }
+
+  min(max(held, 1), prospect.terms.max_results)
 }
