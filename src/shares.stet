@@ -5,6 +5,8 @@
 // source isn't asked until its share covers its cost per query, and what one can't use goes to the
 // others.
 
+part shares_proofs
+
 import ./sizing { Count }
 import ./terms { PositiveCount, Terms }
 
@@ -22,6 +24,12 @@ const growth_divisor = 64
 // earlier one.
 pub fn divide(bids: [Bid], budget: Count) -> List<Count> {
   claim is_full_division(bids, budget, result)
+  claim respects_order(bids, result)
+
+  // The first bid is only left out if it can't be met, or if those that are met outweigh it.
+  claim if bids.first() is some(best) and could_grow(best, 0, budget) {
+    result[0] > 0 or weight_funded(bids, result) > best.weight
+  }
 
   // Buying what's cheapest for its weight can leave too little for the best source. That's only
   // right if the others hold more between them.
@@ -30,6 +38,8 @@ pub fn divide(bids: [Bid], budget: Count) -> List<Count> {
 
   var funded_weight = i128(0)
   for at, bid in bids {
+    invariant funded_weight == weight_funded(bids, results[..at])
+
     if results[at] > 0 { funded_weight += i128(bid.weight) }
   }
 
@@ -38,23 +48,40 @@ pub fn divide(bids: [Bid], budget: Count) -> List<Count> {
 
 fn share_out(bids: [Bid], budget: Count, favors_first: Bool) -> List<Count> {
   claim is_full_division(bids, budget, result)
+  claim respects_order(bids, result)
+  claim if favors_first and bids.first() is some(best) and could_grow(best, 0, budget) {
+    result[0] > 0
+  }
 
   var results = List<Count>.filled(bids.size, 0), left = budget, queue = Heap<Turn>()
   for at, bid in bids {
+    invariant is_heap(queue.items(), goes_before)
+    invariant is_up_to_date(queue.items(), bids, results, favors_first)
+    invariant every turn in queue.items() { turn.at < at }
     invariant every i in 0..at {
       if could_grow(bids[i], 0, left) { is_queued(queue.items(), i) }
     }
 
     if next_turn(at, bid, 0, left) is some(turn) {
-      queue.push(
-        if favors_first and at == 0 { Turn { ..turn, cost: 0 } } else { turn },
-        goes_before,
-      )
+      first = if favors_first and at == 0 { Turn { ..turn, cost: 0 } } else { turn }
+      proof turns_are_ordered(queue.items() + [first])
+      queue.push(first, goes_before)
     }
   }
 
+  proof turns_are_ordered(queue.items())
+  spec var turns = queue.items()
   while queue.pop(goes_before) is some(turn) {
+    invariant is_strict_weak_order(queue.items(), goes_before)
     invariant total_cost(bids, results) + left == budget
+    invariant turns == queue.items() and is_heap(queue.items(), goes_before)
+    invariant is_up_to_date(queue.items(), bids, results, favors_first)
+    invariant every i in 0..bids.size { is_all_or_nothing_if_free(bids[i], results[i]) }
+    invariant respects_order(bids, results)
+    invariant if favors_first and bids.first() is some(best) and could_grow(best, 0, budget) {
+      results[0] > 0 or left == budget
+    }
+
     invariant every i in 0..bids.size { results[i] <= bids[i].most }
     invariant every i in 0..bids.size {
       if could_grow(bids[i], results[i], left) { is_queued(queue.items(), i) }
@@ -63,10 +90,21 @@ fn share_out(bids: [Bid], budget: Count, favors_first: Bool) -> List<Count> {
     bid = bids[turn.at]
     before = results[turn.at]
     after = grown(bid, before, left)
-    left -= Int(bid.terms.cost(after) - bid.terms.cost(before))
+    proof first_turn_is_fair(turns, turn, bids, results, left, after, favors_first)
+    proof others_stay_current(turns, turn, queue.items(), bids, results, after, favors_first)
+    proof one_more_is_queued(queue.items(), turn, turns)
     proof cost_of_change(bids, results, turn.at, after)
+    left -= Int(bid.terms.cost(after) - bid.terms.cost(before))
     results[turn.at] = after
-    if next_turn(turn.at, bid, after, left) is some(next) { queue.push(next, goes_before) }
+    if next_turn(turn.at, bid, after, left) is some(next) {
+      proof turns_are_ordered(queue.items() + [next])
+      spec others = queue.items()
+      queue.push(next, goes_before)
+      proof one_more_is_queued(others, next, queue.items())
+    }
+
+    proof turns_are_ordered(queue.items())
+    spec turns = queue.items()
   }
 
   results
@@ -115,19 +153,27 @@ pub spec fn could_grow(bid: Bid, results: Int, left: Int) -> Bool {
   results < bid.most and bid.terms.charge(results + 1) - bid.terms.charge(results) <= left
 }
 
-spec fn is_queued(turns: [Turn], at: Int) -> Bool { turns.count(turn => turn.at == at) > 0 }
+// Each bid is treated fairly beside every later one that's no heavier.
+pub spec fn respects_order(bids: [Bid], results: [Count]) -> Bool {
+  results.size == bids.size and every i in 0..bids.size {
+    every j in i + 1..bids.size {
+      if bids[i].weight >= bids[j].weight and results[i] < bids[i].most {
+        keeps_up(bids[i].terms, results[i], bids[j].terms, results[j])
+      }
+    }
+  }
+}
 
-proof fn cost_of_change(bids: [Bid], results: [Count], at: Int, after: Count) {
-  require 0 <= at < bids.size == results.size
+// A source that wants more isn't passed over for a worse one whose first result costs as much. Nor
+// does it get fewer results than one whose prices are both as high, beyond one step of growth.
+pub spec fn keeps_up(terms: Terms, results: Int, worse_terms: Terms, worse_results: Int) -> Bool {
+  is_no_dearer = terms.cost_per_query <= worse_terms.cost_per_query
+    and terms.cost_per_result <= worse_terms.cost_per_result
+  (if terms.charge(1) <= worse_terms.charge(1) and worse_results > 0 { results > 0 })
+    and if is_no_dearer { worse_results <= results + results / 64 }
+}
 
-  spec changed = results.with_item_at(at, after)
-  claim total_cost(bids, changed) - bids[at].terms.charge(after)
-    == total_cost(bids, results) - bids[at].terms.charge(results[at])
-
-  sum_differs_at(
-    range_list(0, bids.size),
-    at,
-    i => bids[i].terms.charge(changed[i]),
-    i => bids[i].terms.charge(results[i]),
-  )
+pub spec fn weight_funded(bids: [Bid], results: [Count]) -> Int {
+  range_list(0, min(bids.size, results.size))
+    .sum(at => if results[at] > 0 { bids[at].weight } else { 0 })
 }

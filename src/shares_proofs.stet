@@ -1,0 +1,126 @@
+// Why `share_out` keeps its claims. Nothing here runs.
+
+part of shares
+
+// Each bid has at most one turn, which has its weight and its next cost.
+spec fn is_up_to_date(turns: [Turn], bids: [Bid], results: [Count], favors_first: Bool) -> Bool {
+  turns.all_distinct(turn => turn.at)
+    and every turn in turns { is_current(turn, bids, results, favors_first) }
+}
+
+spec fn is_current(turn: Turn, bids: [Bid], results: [Count], favors_first: Bool) -> Bool {
+  if turn.at >= min(bids.size, results.size) { return false }
+  is_favored = favors_first and turn.at == 0 and results[0] == 0
+  turn.weight == bids[turn.at].weight
+    and turn.cost == if is_favored { 0 } else { bids[turn.at].terms.charge(results[turn.at] + 1) }
+}
+
+spec fn is_queued(turns: [Turn], at: Int) -> Bool { turns.count(turn => turn.at == at) > 0 }
+
+proof fn one_more_is_queued(others: [Turn], turn: Turn, turns: [Turn]) {
+  require is_permutation(others + [turn], turns)
+
+  claim every at: Int {
+    is_queued(turns, at) == (at == turn.at or is_queued(others, at))
+  }
+}
+
+proof fn cost_of_change(bids: [Bid], results: [Count], at: Int, after: Count) {
+  require 0 <= at < bids.size == results.size
+
+  spec changed = results.with_item_at(at, after)
+  claim total_cost(bids, changed) - bids[at].terms.charge(after)
+    == total_cost(bids, results) - bids[at].terms.charge(results[at])
+
+  sum_differs_at(
+    range_list(0, bids.size),
+    at,
+    i => bids[i].terms.charge(changed[i]),
+    i => bids[i].terms.charge(results[i]),
+  )
+}
+
+proof fn turns_are_ordered(turns: [Turn]) { claim is_strict_weak_order(turns, goes_before) }
+
+// Taking a turn leaves the others up to date.
+proof fn others_stay_current(
+  turns: [Turn],
+  turn: Turn,
+  others: [Turn],
+  bids: [Bid],
+  results: [Count],
+  after: Count,
+  favors_first: Bool,
+) {
+  require is_up_to_date(turns, bids, results, favors_first), is_permutation(others + [turn], turns)
+  require turn.at < results.size
+
+  claim every other in others { other.at != turn.at }
+  claim is_up_to_date(others, bids, results.with_item_at(turn.at, after), favors_first)
+
+  permutation_distinct(others + [turn], turns, each => each.at)
+}
+
+// If a better bid would fall behind this turn's, then its own turn would have come first.
+proof fn first_turn_is_fair(
+  turns: [Turn],
+  turn: Turn,
+  bids: [Bid],
+  results: [Count],
+  left: Count,
+  after: Count,
+  favors_first: Bool,
+) {
+  require respects_order(bids, results), is_up_to_date(turns, bids, results, favors_first)
+  require is_current(turn, bids, results, favors_first), is_minimum(turn, turns, goes_before)
+  require every i in 0..bids.size {
+    if could_grow(bids[i], results[i], left) { is_queued(turns, i) }
+  }
+
+  require every i in 0..bids.size { is_all_or_nothing_if_free(bids[i], results[i]) }
+  require is_one_step(bids[turn.at], results[turn.at], after, left)
+
+  spec j = turn.at
+  claim respects_order(bids, results.with_item_at(j, after))
+
+  prove every i in 0..j {
+    if bids[i].weight >= bids[j].weight and results[i] < bids[i].most {
+      keeps_up(bids[i].terms, results[i], bids[j].terms, after)
+    }
+  } by {
+    if turns.first_where(other => other.at == i) is some(other) {
+      prove not goes_before(other, turn)
+      prove other.cost > turn.cost
+    }
+
+    step_keeps_up(bids[i], results[i], bids[j], results[j], after, left)
+  }
+}
+
+proof fn step_keeps_up(
+  bid: Bid,
+  results: Count,
+  worse: Bid,
+  before: Count,
+  after: Count,
+  left: Count,
+) {
+  require keeps_up(bid.terms, results, worse.terms, before), is_one_step(worse, before, after, left)
+  require results < bid.most, is_all_or_nothing_if_free(bid, results)
+  require if could_grow(bid, results, left) {
+    bid.terms.charge(results + 1) > worse.terms.charge(before + 1)
+  }
+
+  claim keeps_up(bid.terms, results, worse.terms, after)
+}
+
+spec fn is_all_or_nothing_if_free(bid: Bid, results: Int) -> Bool {
+  if bid.terms.cost_per_result == 0 { results == 0 or results == bid.most }
+}
+
+spec fn is_one_step(bid: Bid, before: Int, after: Int, left: Int) -> Bool {
+  after == before
+    or (could_grow(bid, before, left)
+      and after > before
+      and (bid.terms.cost_per_result == 0 or after <= before + before / 64 + 1))
+}
