@@ -192,6 +192,12 @@ pub fn Catalog.plan(self, query: Query, budget: Count, max_sources: Count? = non
   // The requests follow from the ranking that's returned with them.
   spec considered = requests.considered(result.ranking, budget, max_sources else @sources.size)
   claim requests.fills(result.requests, considered, budget)
+  claim requests.follows_ranking(result.requests, considered)
+  claim requests.serves_the_best(
+    result.requests,
+    considered,
+    considered.map(each => requests.worth(each, result.ranking, budget)),
+  )
 
   claim @is_ranked_by(result.ranking, query)
   claim @is_judged_by(result.misleading)
@@ -244,6 +250,7 @@ fn Catalog.source(self, name: Str) -> edit Source fails NoSuchSource {
 pub spec fn Catalog.is_ranked_by(self, ranked: [Prospect], query: Query) -> Bool {
   ranked.size == @sources.size
     and ranked.all_distinct(prospect => prospect.source)
+    and ranking.is_by_expected_answers(ranked, ranking.mean_answers(ranked))
     and (every name, _ in @sources {
       any prospect in ranked { prospect.source == name }
     })

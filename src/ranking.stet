@@ -53,6 +53,7 @@ pub fn scale_up(hits: Size, sampled: Size, documents: Count) -> Count {
 // to the larger, then to the cheaper, and then to the one that was first already.
 pub fn rank(edit prospects: List<Prospect>) {
   claim is_permutation(prospects, old prospects)
+  claim is_by_expected_answers(prospects, mean_answers(prospects))
   claim every i in 0..prospects.size {
     every j in i + 1..prospects.size { may_rank_above(prospects[i], prospects[j]) }
   }
@@ -66,10 +67,16 @@ pub fn rank(edit prospects: List<Prospect>) {
       prospect.terms.cost(1),
     )
   )
+
+  prove every i in 0..prospects.size {
+    every j in i + 1..prospects.size { is_ahead(prospects[i], prospects[j], typical) }
+  }
 }
 
 // The mean estimate of the sampled sources, and at least 1.
 pub fn typical_answers(prospects: [Prospect]) -> PositiveCount {
+  claim result == mean_answers(prospects)
+
   var total = i128(0), sampled = 0
   for prospect in prospects {
     if prospect.forecast is :estimated(estimate) {
@@ -99,6 +106,30 @@ internal spec fn Estimate.is_scaled_to(self, documents: Int) -> Bool {
     and @answers == (@hits * documents).ceil_div(@sampled)
 }
 
+pub spec fn is_by_expected_answers(prospects: [Prospect], mean: Int) -> Bool {
+  every i in 0..prospects.size {
+    every j in i + 1..prospects.size {
+      expected_answers(prospects[i], mean) >= expected_answers(prospects[j], mean)
+    }
+  }
+}
+
+pub spec fn expected_answers(prospect: Prospect, mean: Int) -> Int {
+  if prospect.forecast is :estimated(estimate) { return estimate.answers }
+  if prospect.size.documents() is some(documents) and documents < mean {
+    max(documents, 1)
+  } else {
+    mean
+  }
+}
+
+pub spec fn mean_answers(prospects: [Prospect]) -> Int {
+  sampled = prospects.count(each => each.forecast is :estimated(_))
+  total =
+    prospects.sum(each => if each.forecast is :estimated(estimate) { estimate.answers } else { 0 })
+  if sampled == 0 { 1 } else { max(total / sampled, 1) }
+}
+
 // What the ranking promises about any two sources, whatever they cost.
 pub spec fn may_rank_above(higher: Prospect, lower: Prospect) -> Bool {
   is_smaller = higher.size.documents() is some(a) and lower.size.documents() is some(b) and a < b
@@ -109,4 +140,13 @@ pub spec fn may_rank_above(higher: Prospect, lower: Prospect) -> Bool {
     (:unknown, :estimated(_)) => true
     (:unknown, :unknown) => not is_smaller
   }
+}
+
+// The first three keys of the sort.
+spec fn is_ahead(a: Prospect, b: Prospect, typical: PositiveCount) -> Bool {
+  claim if result { may_rank_above(a, b) }
+
+  if a.weight(typical) != b.weight(typical) { return a.weight(typical) > b.weight(typical) }
+  if (a.forecast is :unknown) != (b.forecast is :unknown) { return b.forecast is :unknown }
+  a.possible_documents() >= b.possible_documents()
 }

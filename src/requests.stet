@@ -1,6 +1,8 @@
 // Turns a ranking into requests: which sources to ask, and for how many results.
 
-import ./ranking { Prospect, scale_up, typical_answers }
+import ./ranking {
+  Prospect, expected_answers, is_by_expected_answers, mean_answers, scale_up, typical_answers,
+}
 import ./shares { Bid }
 import ./sizing { Count }
 import ./terms { PositiveCount }
@@ -10,10 +12,14 @@ pub data Request { source: Text, results: PositiveCount, cost: Count }
 // Returns the requests in the order of the ranking.
 pub fn choose(ranked: [Prospect], budget: Count, max_sources: Count) -> List<Request> {
   proved require ranked.all_distinct(prospect => prospect.source)
+  proved require is_by_expected_answers(ranked, mean_answers(ranked))
 
   claim result.sum(request => request.cost) <= budget
   claim result.size <= max_sources
-  claim fills(result, considered(ranked, budget, max_sources), budget)
+  spec candidates = considered(ranked, budget, max_sources)
+  claim fills(result, candidates, budget)
+  claim follows_ranking(result, candidates)
+  claim serves_the_best(result, candidates, candidates.map(each => worth(each, ranked, budget)))
   claim every request in result {
     any prospect in ranked { is_allowed(request, prospect) }
   }
@@ -25,11 +31,9 @@ pub fn choose(ranked: [Prospect], budget: Count, max_sources: Count) -> List<Req
   is_blind = not ranked.any(prospect => can_ask(prospect, budget) and (hits(prospect) else 0) > 0)
   chosen = shortlist(ranked, budget, max_sources, is_blind)
   typical = typical_answers(ranked)
-  fund(
-    chosen,
-    chosen.map(each => bid(each, if is_blind { 1 } else { each.weight(typical) })),
-    budget,
-  )
+  bids = chosen.map(each => bid(each, if is_blind { 1 } else { each.weight(typical) }))
+  prove every at, each in chosen { bids[at].weight == worth(each, ranked, budget) }
+  fund(chosen, bids, budget)
 }
 
 // The first few sources that can be asked. Those with no hits are only wanted if `is_blind`.
@@ -42,6 +46,10 @@ fn shortlist(
   proved require is_blind == not has_hits_in_reach(ranked, budget)
 
   claim result == considered(ranked, budget, max_sources)
+  claim if is_by_expected_answers(ranked, mean_answers(ranked)) {
+    is_by_expected_answers(result, mean_answers(ranked))
+  }
+
   claim if ranked.all_distinct(each => each.source) { result.all_distinct(each => each.source) }
   claim result.size <= max_sources
   claim every prospect in result { ranked.has(prospect) and is_in_reach(prospect, budget) }
@@ -62,6 +70,10 @@ fn shortlist(
 
 fn fund(chosen: [Prospect], bids: [Bid], budget: Count) -> List<Request> {
   proved require bids.size == chosen.size and chosen.all_distinct(prospect => prospect.source)
+  proved require every i in 0..bids.size {
+    every j in i + 1..bids.size { bids[i].weight >= bids[j].weight }
+  }
+
   proved require every at, each in chosen {
     is_in_reach(each, budget)
       and bids[at].terms == each.terms
@@ -71,6 +83,8 @@ fn fund(chosen: [Prospect], bids: [Bid], budget: Count) -> List<Request> {
 
   claim result.sum(request => request.cost) <= budget
   claim fills(result, chosen, budget)
+  claim follows_ranking(result, chosen)
+  claim serves_the_best(result, chosen, bids.map(each => Int(each.weight)))
   claim result.size <= chosen.size and result.is_empty() == chosen.is_empty()
   claim every request in result {
     any prospect in chosen { is_allowed(request, prospect) }
@@ -171,6 +185,37 @@ pub spec fn fills(requests: [Request], chosen: [Prospect], budget: Int) -> Bool 
 spec fn is_filled(prospect: Prospect, results: Int, left: Int) -> Bool {
   next_cost = prospect.terms.charge(results + 1) - prospect.terms.charge(results)
   results == useful_results(prospect) or (results < useful_results(prospect) and next_cost > left)
+}
+
+// A source that could use more results keeps up with every source that's ranked below it.
+pub spec fn follows_ranking(requests: [Request], chosen: [Prospect]) -> Bool {
+  every i in 0..chosen.size {
+    every j in i + 1..chosen.size { keeps_up(requests, chosen[i], chosen[j]) }
+  }
+}
+
+spec fn keeps_up(requests: [Request], higher: Prospect, lower: Prospect) -> Bool {
+  results = results_from(requests, higher)
+  results >= useful_results(higher)
+    or shares.keeps_up(higher.terms, results, lower.terms, results_from(requests, lower))
+}
+
+// The first source is asked, or else those that are asked are worth more between them.
+pub spec fn serves_the_best(requests: [Request], chosen: [Prospect], worths: [Int]) -> Bool {
+  if worths.size != chosen.size { return false }
+  best = chosen.first() else return true
+  worth_asked = range_list(0, chosen.size)
+    .sum(at => if results_from(requests, chosen[at]) > 0 { worths[at] } else { 0 })
+  results_from(requests, best) > 0 or worth_asked > worths[0]
+}
+
+// With no hits to go by, one source is worth as much as another.
+pub spec fn worth(prospect: Prospect, ranked: [Prospect], budget: Int) -> Int {
+  if has_hits_in_reach(ranked, budget) {
+    expected_answers(prospect, mean_answers(ranked))
+  } else {
+    1
+  }
 }
 
 // How many results the requests ask of this source in all.
