@@ -189,6 +189,17 @@ pub fn Catalog.plan(self, query: Query, budget: Count, max_sources: Count? = non
     }
   }
 
+  // An unsampled source is asked, unless the budget or the places have run out.
+  claim every name, source in @sources {
+    if source.is_available and source.sample.size() == 0 {
+      result.requests.any(request => request.source == name)
+        or result.cost + source.terms.charge(1) > budget
+        or (max_sources is some(limit) and limit < @sources.size)
+    }
+  }
+
+  claim requests.passes_nobody_over(result.requests, result.ranking)
+
   // The requests follow from the ranking that's returned with them.
   spec considered = requests.considered(result.ranking, budget, max_sources else @sources.size)
   claim requests.fills(result.requests, considered, budget)

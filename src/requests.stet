@@ -1,5 +1,7 @@
 // Turns a ranking into requests: which sources to ask, and for how many results.
 
+part requests_proofs
+
 import ./ranking {
   Prospect, expected_answers, is_by_expected_answers, mean_answers, scale_up, typical_answers,
 }
@@ -16,10 +18,13 @@ pub fn choose(ranked: [Prospect], budget: Count, max_sources: Count) -> List<Req
 
   claim result.sum(request => request.cost) <= budget
   claim result.size <= max_sources
-  spec candidates = considered(ranked, budget, max_sources)
-  claim fills(result, candidates, budget)
-  claim follows_ranking(result, candidates)
-  claim serves_the_best(result, candidates, candidates.map(each => worth(each, ranked, budget)))
+  claim passes_nobody_over(result, ranked)
+  claim if max_sources >= ranked.size { tries_the_unknown(result, ranked, budget) }
+
+  spec listed = considered(ranked, budget, max_sources)
+  claim fills(result, listed, budget)
+  claim follows_ranking(result, listed)
+  claim serves_the_best(result, listed, listed.map(each => worth(each, ranked, budget)))
   claim every request in result {
     any prospect in ranked { is_allowed(request, prospect) }
   }
@@ -33,7 +38,9 @@ pub fn choose(ranked: [Prospect], budget: Count, max_sources: Count) -> List<Req
   typical = typical_answers(ranked)
   bids = chosen.map(each => bid(each, if is_blind { 1 } else { each.weight(typical) }))
   prove every at, each in chosen { bids[at].weight == worth(each, ranked, budget) }
-  fund(chosen, bids, budget)
+  requests = fund(chosen, bids, budget)
+  proof ranking_is_served(requests, ranked, budget, max_sources)
+  requests
 }
 
 // The first few sources that can be asked. Those with no hits are only wanted if `is_blind`.
@@ -155,10 +162,16 @@ pub spec fn is_in_reach(prospect: Prospect, budget: Int) -> Bool {
 
 // The sources that a plan considers. An unknown source is never left out for want of hits.
 pub spec fn considered(ranked: [Prospect], budget: Int, max_sources: Count) -> [Prospect] {
-  is_picky = has_hits_in_reach(ranked, budget)
-  candidates =
-    ranked.filter(each => is_in_reach(each, budget) and not (is_picky and seems_empty(each)))
-  candidates[..min(candidates.size, max_sources)]
+  all = candidates(ranked, budget, has_hits_in_reach(ranked, budget))
+  all[..min(all.size, max_sources)]
+}
+
+spec fn candidates(ranked: [Prospect], budget: Int, is_picky: Bool) -> [Prospect] {
+  ranked.filter(each => is_candidate(each, budget, is_picky))
+}
+
+spec fn is_candidate(prospect: Prospect, budget: Int, is_picky: Bool) -> Bool {
+  is_in_reach(prospect, budget) and not (is_picky and seems_empty(prospect))
 }
 
 spec fn has_hits_in_reach(ranked: [Prospect], budget: Int) -> Bool {
@@ -216,6 +229,29 @@ pub spec fn worth(prospect: Prospect, ranked: [Prospect], budget: Int) -> Int {
   } else {
     1
   }
+}
+
+// No available source is passed over for a lower one whose first result costs as much.
+pub spec fn passes_nobody_over(requests: [Request], ranked: [Prospect]) -> Bool {
+  every i in 0..ranked.size {
+    every j in i + 1..ranked.size {
+      if is_asked(requests, ranked[j]) and is_in_reach(ranked[i], ranked[j].terms.charge(1)) {
+        is_asked(requests, ranked[i])
+      }
+    }
+  }
+}
+
+// What's left of the budget couldn't buy a result from any unknown source that isn't asked.
+spec fn tries_the_unknown(requests: [Request], ranked: [Prospect], budget: Int) -> Bool {
+  left = budget - requests.sum(request => request.cost)
+  every each in ranked {
+    if each.forecast is :unknown and is_in_reach(each, left) { is_asked(requests, each) }
+  }
+}
+
+spec fn is_asked(requests: [Request], prospect: Prospect) -> Bool {
+  requests.any(request => request.source == prospect.source)
 }
 
 // How many results the requests ask of this source in all.

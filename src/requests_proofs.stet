@@ -1,0 +1,107 @@
+// Why what holds of the sources that are considered holds of the whole ranking. Nothing here runs.
+
+part of requests
+
+proof fn ranking_is_served(
+  requests: [Request],
+  ranked: [Prospect],
+  budget: Count,
+  max_sources: Count,
+) {
+  spec chosen = considered(ranked, budget, max_sources)
+
+  require ranked.all_distinct(prospect => prospect.source)
+  require is_by_expected_answers(ranked, mean_answers(ranked))
+  require fills(requests, chosen, budget), follows_ranking(requests, chosen)
+
+  claim passes_nobody_over(requests, ranked)
+  claim if max_sources >= ranked.size { tries_the_unknown(requests, ranked, budget) }
+
+  prove every i in 0..ranked.size {
+    every j in i + 1..ranked.size {
+      if is_asked(requests, ranked[j]) and is_in_reach(ranked[i], ranked[j].terms.charge(1)) {
+        is_asked(requests, ranked[i])
+      }
+    }
+  } by {
+    not_passed_over(requests, ranked, budget, max_sources, i, j)
+  }
+
+  prove every each in ranked {
+    if each.is_available and each.forecast is :unknown and max_sources >= ranked.size {
+      is_asked(requests, each)
+        or requests.sum(request => request.cost) + each.terms.charge(1) > budget
+    }
+  } by {
+    unknown_is_tried(requests, ranked, budget, max_sources, each)
+  }
+}
+
+proof fn not_passed_over(
+  requests: [Request],
+  ranked: [Prospect],
+  budget: Count,
+  max_sources: Count,
+  i: Int,
+  j: Int,
+) {
+  spec chosen = considered(ranked, budget, max_sources)
+
+  require ranked.all_distinct(prospect => prospect.source)
+  require is_by_expected_answers(ranked, mean_answers(ranked))
+  require fills(requests, chosen, budget), follows_ranking(requests, chosen)
+  require 0 <= i < j < ranked.size
+  require is_asked(requests, ranked[j]), is_in_reach(ranked[i], ranked[j].terms.charge(1))
+
+  claim is_asked(requests, ranked[i])
+
+  spec is_picky = has_hits_in_reach(ranked, budget)
+  spec all = candidates(ranked, budget, is_picky)
+  spec higher = candidates(ranked[..i], budget, is_picky).size
+  spec lower = candidates(ranked[..j], budget, is_picky).size
+  prove all.all_distinct(prospect => prospect.source)
+  prove chosen.has(ranked[j])
+  prove is_candidate(ranked[j], budget, is_picky)
+  prove if seems_empty(ranked[i]) { seems_empty(ranked[j]) }
+  place_among_candidates(ranked, budget, is_picky, i)
+  place_among_candidates(ranked, budget, is_picky, j)
+  place_among_candidates(ranked[..j], budget, is_picky, i)
+  prove higher < lower < chosen.size
+  prove keeps_up(requests, chosen[higher], chosen[lower])
+  asked_for_results(requests, ranked[i])
+  asked_for_results(requests, ranked[j])
+}
+
+proof fn unknown_is_tried(
+  requests: [Request],
+  ranked: [Prospect],
+  budget: Count,
+  max_sources: Count,
+  unknown: Prospect,
+) {
+  require fills(requests, considered(ranked, budget, max_sources), budget),
+    max_sources >= ranked.size
+  require ranked.has(unknown), unknown.is_available, unknown.forecast is :unknown
+
+  claim is_asked(requests, unknown)
+    or requests.sum(request => request.cost) + unknown.terms.charge(1) > budget
+
+  prove requests.sum(request => request.cost) >= 0
+  prove if is_in_reach(unknown, budget) { considered(ranked, budget, max_sources).has(unknown) }
+
+  asked_for_results(requests, unknown)
+}
+
+proof fn place_among_candidates(ranked: [Prospect], budget: Int, is_picky: Bool, at: Int) {
+  require 0 <= at < ranked.size, is_candidate(ranked[at], budget, is_picky)
+
+  spec place = candidates(ranked[..at], budget, is_picky).size
+  claim candidates(ranked, budget, is_picky).get(place) == ranked[at]
+
+  filter_join(ranked[..at + 1], ranked[at + 1..], each => is_candidate(each, budget, is_picky))
+}
+
+proof fn asked_for_results(requests: [Request], prospect: Prospect) {
+  claim results_from(requests, prospect) >= 0
+  claim is_asked(requests, prospect) == (results_from(requests, prospect) > 0)
+}
