@@ -3,6 +3,7 @@
 import ./query { Query }
 import ./sizing { Overlaps }
 import ./word_index { WordIndex }
+import ./words
 
 // The id is how a document is recognized when it turns up again. It only has to be unique within
 // its archive.
@@ -11,6 +12,15 @@ pub data Document { id: Text, text: Text }
 type Entry { number: u32, text: Text }
 
 pub type Sample { entries: Map<Text, Entry>, index: WordIndex, pub readonly overlaps: Overlaps }
+  claim every at in 0..@entries.size { @entries.value_at(at).number == at }
+
+  // The index lists each document under the words of its latest text, and has nothing else.
+  claim every word: Text {
+    every number: Int {
+      @index.has(word, number)
+        == (0 <= number < @entries.size and words.split(@entries.value_at(number).text).has(word))
+    }
+  }
 
 pub fn Sample.new() -> Sample {
   Sample { entries: Map(), index: WordIndex(), overlaps: Overlaps {} }
