@@ -22,3 +22,11 @@ pub fn Query.new(text: Str, matching: Matching = :all_words) -> Query fails NoWo
   if found.is_empty() { fail NoWords {} }
   Query { words: found, matching }
 }
+
+// What it means for a document to be a hit. `has` says whether the document has a word.
+internal spec fn Query.is_met_by(self, has: fn(Text) -> Bool) -> Bool {
+  match @matching {
+    :all_words => every word in @words { has(word) }
+    :any_word => any word in @words { has(word) }
+  }
+}

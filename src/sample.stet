@@ -54,7 +54,12 @@ fn Sample.keep(edit self, document: Document) {
 }
 
 // The number of sampled documents that match the query.
-pub fn Sample.hits(self, query: Query) -> Size { @index.count(query) }
+pub fn Sample.hits(self, query: Query) -> Size {
+  claim result
+    == range_list(0, @entries.size).count(at => is_hit(@entries.value_at(at).text, query))
+
+  @index.count(query, proof_only(@entries.size))
+}
 
 // The index isn't saved. It's rebuilt on loading, so it always splits words as queries do.
 pub data SavedSample { documents: List<Document>, overlaps: Overlaps }
@@ -80,4 +85,8 @@ pub spec fn Sample.is_pool_of(self, earlier: Sample, documents: [Document]) -> B
   every id: Text {
     @entries.has(id) == (earlier.entries.has(id) or documents.any(document => document.id == id))
   }
+}
+
+spec fn is_hit(text: Text, query: Query) -> Bool {
+  query.is_met_by(word => words.split(text).has(word))
 }

@@ -88,29 +88,68 @@ fn delete(edit numbers: List<u32>, document: u32) {
   _ = numbers.remove(position(numbers, document))
 }
 
-pub fn WordIndex.count(self, query: Query) -> Size {
+// The documents are numbered from 0 up to `total`.
+pub fn WordIndex.count(self, query: Query, total: ProofOnly<Size>) -> Size {
+  proved require every word: Text {
+    every number: Int {
+      if @has(word, number) { number < total }
+    }
+  }
+
+  claim result == range_list(0, total).count(number => query.is_met_by(word => @has(word, number)))
+
   var lists = List<[u32]>()
-  for word in query.words {
+  for at, word in query.words {
+    invariant lists.size <= at and are_postings(lists, total)
+    invariant every number: Int {
+      is_in_any(lists, number) == any each in query.words[..at] { @has(each, number) }
+    }
+
+    invariant every number: Int {
+      (lists.size == at and is_in_all(lists, number))
+        == every each in query.words[..at] { @has(each, number) }
+    }
+
     if @postings.get(word) is some(numbers) { lists.push(numbers) }
   }
 
   match query.matching {
-    :all_words => if lists.size < query.words.size { 0 } else { count_in_all(lists) }
-    :any_word => count_in_any(lists)
+    :all_words => if lists.size < query.words.size { 0 } else { count_in_all(lists, total) }
+    :any_word => count_in_any(lists, total)
   }
 }
 
-fn count_in_all(lists: [[u32]]) -> Size {
+fn count_in_all(lists: [[u32]], total: ProofOnly<Size>) -> Size {
+  proved require are_postings(lists, total)
+
+  claim result == range_list(0, total).count(number => is_in_all(lists, number))
+
   shortest = lists.min_by(numbers => numbers.size) else panic("a query has a word")
-  shortest.count(
-    document => lists.all(numbers => numbers.get(position(numbers, document)) == document)
-  )
+  proof count_by_number(shortest, total, number => is_in_all(lists, number))
+  shortest.count(document => lists.all(numbers => contains(numbers, document)))
 }
 
-fn count_in_any(lists: [[u32]]) -> Size {
+fn count_in_any(lists: [[u32]], total: ProofOnly<Size>) -> Size {
+  proved require are_postings(lists, total)
+
+  claim result == range_list(0, total).count(number => is_in_any(lists, number))
+
   var found = Set<u32>()
-  for numbers in lists { found.extend(numbers) }
+  for at, numbers in lists {
+    invariant every number: u32 { found.has(number) == is_in_any(lists[..at], number) }
+
+    found.extend(numbers)
+  }
+
+  proof count_by_number(found.keys(), total, _ => true)
+  prove every number in 0..total { holds(found.keys(), number) == is_in_any(lists, number) }
   found.size
+}
+
+fn contains(numbers: [u32], document: u32) -> Bool {
+  claim if is_rising(numbers) { result == holds(numbers, document) }
+
+  numbers.get(position(numbers, document)) == document
 }
 
 // Returns where `document` is in a list, or where it would go.
@@ -134,5 +173,38 @@ spec fn holds(numbers: [u32], number: Int) -> Bool {
 spec fn is_rising(numbers: [u32]) -> Bool {
   every i in 0..numbers.size {
     every j in i + 1..numbers.size { numbers[i] < numbers[j] }
+  }
+}
+
+spec fn are_postings(lists: [[u32]], total: Int) -> Bool {
+  every numbers in lists {
+    is_rising(numbers) and every number in numbers { number < total }
+  }
+}
+
+spec fn is_in_all(lists: [[u32]], number: Int) -> Bool {
+  every numbers in lists { holds(numbers, number) }
+}
+
+spec fn is_in_any(lists: [[u32]], number: Int) -> Bool {
+  any numbers in lists { holds(numbers, number) }
+}
+
+// Counting along a list with no repeats is the same as counting over all the documents.
+proof fn count_by_number(numbers: [u32], total: Int, is_wanted: fn(Int) -> Bool) {
+  require numbers.all_distinct(number => number), every number in numbers { number < total }
+
+  claim numbers.count(number => is_wanted(number))
+    == range_list(0, total).count(number => holds(numbers, number) and is_wanted(number))
+
+  if numbers.last() is some(last) {
+    spec others = numbers[..numbers.size - 1]
+    count_by_number(others, total, is_wanted)
+    count_differs_at(
+      range_list(0, total),
+      last,
+      number => holds(numbers, number) and is_wanted(number),
+      number => holds(others, number) and is_wanted(number),
+    )
   }
 }
