@@ -80,10 +80,16 @@ pub Sample is StandIn {
   }
 }
 
-// It has the ids of the earlier sample and of the documents, and no others.
+// It has the ids of the earlier sample and of the documents, and no others. An id that was drawn
+// has a text from this draw, and any other keeps the text that it had.
 pub spec fn Sample.is_pool_of(self, earlier: Sample, documents: [Document]) -> Bool {
   every id: Text {
-    @entries.has(id) == (earlier.entries.has(id) or documents.any(document => document.id == id))
+    if documents.any(document => document.id == id) {
+      @entries.get(id) is some(entry)
+        and documents.any(document => document.id == id and document.text == entry.text)
+    } else {
+      @entries.get(id) == earlier.entries.get(id)
+    }
   }
 }
 

@@ -14,6 +14,17 @@ pub type Outcome =
 
 // An archive returns no more than `max_results`, so the results beyond those aren't missing.
 internal fn Outcome.limited_to(self, max_results: Count) -> Outcome {
+  // It leaves alone any outcome that a plan's request could have, and a full page is never too few.
+  claim result == self or (self is :page(requested, _) and requested > max_results)
+  claim if self is :page(_, good) and good >= max_results {
+    every answers: Int { not is_far_below(result, answers) }
+  }
+
+  claim every answers: Int {
+    is_far_above(result, answers) == is_far_above(self, answers)
+      and (is_far_below(self, answers) or not is_far_below(result, answers))
+  }
+
   match self {
     :total(_) => self
     :page(requested, good) => :page(min(requested, max_results), good)
