@@ -171,6 +171,8 @@ pub fn Catalog.size_of(self, name: Str) -> ArchiveSize fails NoSuchSource {
 
 // Ranks the sources for a query, and divides the budget among at most `max_sources` of them.
 pub fn Catalog.plan(self, query: Query, budget: Count, max_sources: Count? = none) -> Plan {
+  claim never panics
+  claim terminates
   claim result.cost == result.requests.sum(request => request.cost) <= budget
   claim if max_sources is some(limit) { result.requests.size <= limit }
 
@@ -225,6 +227,8 @@ pub fn Catalog.plan(self, query: Query, budget: Count, max_sources: Count? = non
 
 // Says what a source really had for a query, so that its sample can be judged.
 pub fn Catalog.report(edit self, name: Str, query: Query, outcome: Outcome) fails NoSuchSource {
+  claim never panics
+  claim terminates
   claim fails == not (old @sources).has(name)
   claim @is_edit_of(
     old self,

@@ -49,6 +49,7 @@ pub fn divide(bids: [Bid], budget: Count) -> List<Count> {
 fn share_out(bids: [Bid], budget: Count, favors_first: Bool) -> List<Count> {
   claim is_full_division(bids, budget, result)
   claim respects_order(bids, result)
+  claim terminates
   claim if favors_first and bids.first() is some(best) and could_grow(best, 0, budget) {
     result[0] > 0
   }
@@ -72,6 +73,7 @@ fn share_out(bids: [Bid], budget: Count, favors_first: Bool) -> List<Count> {
   proof turns_are_ordered(queue.items())
   spec var turns = queue.items()
   while queue.pop(goes_before) is some(turn) {
+    decreases still_wanted(bids, results) + queue.size
     invariant is_strict_weak_order(queue.items(), goes_before)
     invariant total_cost(bids, results) + left == budget
     invariant turns == queue.items() and is_heap(queue.items(), goes_before)
@@ -94,10 +96,12 @@ fn share_out(bids: [Bid], budget: Count, favors_first: Bool) -> List<Count> {
     proof others_stay_current(turns, turn, queue.items(), bids, results, after, favors_first)
     proof one_more_is_queued(queue.items(), turn, turns)
     proof cost_of_change(bids, results, turn.at, after)
+    proof wanted_after_change(bids, results, turn.at, after)
     left -= Int(bid.terms.cost(after) - bid.terms.cost(before))
     results[turn.at] = after
     if next_turn(turn.at, bid, after, left) is some(next) {
       proof turns_are_ordered(queue.items() + [next])
+      prove after > before
       spec others = queue.items()
       queue.push(next, goes_before)
       proof one_more_is_queued(others, next, queue.items())

@@ -124,3 +124,21 @@ spec fn is_one_step(bid: Bid, before: Int, after: Int, left: Int) -> Bool {
       and after > before
       and (bid.terms.cost_per_result == 0 or after <= before + before / 64 + 1))
 }
+
+spec fn still_wanted(bids: [Bid], results: [Count]) -> Int {
+  range_list(0, min(bids.size, results.size)).sum(at => max(bids[at].most - results[at], 0))
+}
+
+proof fn wanted_after_change(bids: [Bid], results: [Count], at: Int, after: Count) {
+  require 0 <= at < bids.size == results.size, results[at] <= after <= bids[at].most
+
+  spec changed = results.with_item_at(at, after)
+  claim 0 <= still_wanted(bids, changed) == still_wanted(bids, results) - (after - results[at])
+
+  sum_differs_at(
+    range_list(0, bids.size),
+    at,
+    i => max(bids[i].most - changed[i], 0),
+    i => max(bids[i].most - results[i], 0),
+  )
+}

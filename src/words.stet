@@ -9,6 +9,9 @@ const ascii_word_bytes = ascii_set_where(c => c is 'a'..='z' | '0'..='9')
 
 // Returns the words in order, in lower case and without accents.
 pub fn split(text: Str) -> List<Text> {
+  claim never panics
+  claim terminates
+
   if text.is_ascii() { split_ascii(text) } else { split_unicode(text) }
 }
 
