@@ -1,0 +1,126 @@
+// The terms in which the claims on a plan's requests are stated. Nothing here runs.
+
+part of requests
+
+// The request is for this source, which is available, and it's priced and sized by that one's
+// terms.
+pub spec fn is_allowed(request: Request, prospect: Prospect) -> Bool {
+  request.source == prospect.source
+    and prospect.is_available
+    and request.results <= prospect.terms.max_results
+    and request.cost == prospect.terms.charge(request.results)
+}
+
+// The source is available, and the budget could pay for one result from it.
+pub spec fn is_in_reach(prospect: Prospect, budget: Int) -> Bool {
+  prospect.is_available and prospect.terms.charge(1) <= budget
+}
+
+// The sources that a plan considers. An unknown source is never left out for want of hits.
+pub spec fn considered(ranked: [Prospect], budget: Int, max_sources: Count) -> [Prospect] {
+  all = candidates(ranked, budget, has_hits_in_reach(ranked, budget))
+  all[..min(all.size, max_sources)]
+}
+
+spec fn candidates(ranked: [Prospect], budget: Int, is_picky: Bool) -> [Prospect] {
+  ranked.filter(each => is_candidate(each, budget, is_picky))
+}
+
+spec fn is_candidate(prospect: Prospect, budget: Int, is_picky: Bool) -> Bool {
+  is_in_reach(prospect, budget) and not (is_picky and seems_empty(prospect))
+}
+
+spec fn has_hits_in_reach(ranked: [Prospect], budget: Int) -> Bool {
+  any each in ranked {
+    is_in_reach(each, budget) and each.forecast is :estimated(estimate) and estimate.hits > 0
+  }
+}
+
+spec fn seems_empty(prospect: Prospect) -> Bool {
+  prospect.forecast is :estimated(estimate) and estimate.hits == 0
+}
+
+// Only the chosen sources are asked, and only once. Each is asked for all that's useful, unless
+// what's left of the budget couldn't buy another result from it.
+pub spec fn fills(requests: [Request], chosen: [Prospect], budget: Int) -> Bool {
+  left = budget - requests.sum(request => request.cost)
+  requests.all_distinct(request => request.source)
+    and (every request in requests {
+      any prospect in chosen { is_allowed(request, prospect) }
+    })
+    and every prospect in chosen { is_filled(prospect, results_from(requests, prospect), left) }
+}
+
+spec fn is_filled(prospect: Prospect, results: Int, left: Int) -> Bool {
+  next_cost = prospect.terms.charge(results + 1) - prospect.terms.charge(results)
+  results == useful_results(prospect) or (results < useful_results(prospect) and next_cost > left)
+}
+
+// A source that could use more results keeps up with every source that's ranked below it.
+pub spec fn follows_ranking(requests: [Request], chosen: [Prospect]) -> Bool {
+  every i in 0..chosen.size {
+    every j in i + 1..chosen.size { keeps_up(requests, chosen[i], chosen[j]) }
+  }
+}
+
+spec fn keeps_up(requests: [Request], higher: Prospect, lower: Prospect) -> Bool {
+  results = results_from(requests, higher)
+  results >= useful_results(higher)
+    or shares.keeps_up(higher.terms, results, lower.terms, results_from(requests, lower))
+}
+
+// The first source is asked, or else those that are asked are worth more between them.
+pub spec fn serves_the_best(requests: [Request], chosen: [Prospect], worths: [Int]) -> Bool {
+  if worths.size != chosen.size { return false }
+  best = chosen.first() else return true
+  worth_asked = range_list(0, chosen.size)
+    .sum(at => if results_from(requests, chosen[at]) > 0 { worths[at] } else { 0 })
+  results_from(requests, best) > 0 or worth_asked > worths[0]
+}
+
+// With no hits to go by, one source is worth as much as another.
+pub spec fn worth(prospect: Prospect, ranked: [Prospect], budget: Int) -> Int {
+  if has_hits_in_reach(ranked, budget) {
+    expected_answers(prospect, mean_answers(ranked))
+  } else {
+    1
+  }
+}
+
+// No available source is passed over for a lower one whose first result costs as much.
+pub spec fn passes_nobody_over(requests: [Request], ranked: [Prospect]) -> Bool {
+  every i in 0..ranked.size {
+    every j in i + 1..ranked.size {
+      if is_asked(requests, ranked[j]) and is_in_reach(ranked[i], ranked[j].terms.charge(1)) {
+        is_asked(requests, ranked[i])
+      }
+    }
+  }
+}
+
+// What's left of the budget couldn't buy a result from any unknown source that isn't asked.
+spec fn tries_the_unknown(requests: [Request], ranked: [Prospect], budget: Int) -> Bool {
+  left = budget - requests.sum(request => request.cost)
+  every each in ranked {
+    if each.forecast is :unknown and is_in_reach(each, left) { is_asked(requests, each) }
+  }
+}
+
+spec fn is_asked(requests: [Request], prospect: Prospect) -> Bool {
+  requests.any(request => request.source == prospect.source)
+}
+
+// How many results the requests ask of this source in all.
+pub spec fn results_from(requests: [Request], prospect: Prospect) -> Int {
+  requests.sum(request => if request.source == prospect.source { request.results } else { 0 })
+}
+
+spec fn useful_results(prospect: Prospect) -> Int {
+  documents = prospect.size.documents() else return prospect.terms.max_results
+  held = match prospect.forecast {
+    :unknown => documents
+    :estimated(estimate) => (max(estimate.hits, 1) * documents).ceil_div(estimate.sampled)
+  }
+
+  min(max(held, 1), prospect.terms.max_results)
+}
