@@ -61,14 +61,17 @@ proof fn not_passed_over(
   spec lower = candidates(ranked[..j], budget, is_picky).size
   prove all.all_distinct(prospect => prospect.source)
   prove chosen.has(ranked[j])
-  prove is_candidate(ranked[j], budget, is_picky)
+
+  // The lower source is considered, so the higher one is too, and it comes first.
   prove if seems_empty(ranked[i]) { seems_empty(ranked[j]) }
   place_among_candidates(ranked, budget, is_picky, i)
-  place_among_candidates(ranked, budget, is_picky, j)
-  place_among_candidates(ranked[..j], budget, is_picky, i)
-  prove higher < lower < chosen.size
+  prove higher < lower < chosen.size by {
+    // A source's place is the number of candidates above it.
+    place_among_candidates(ranked, budget, is_picky, j)
+    place_among_candidates(ranked[..j], budget, is_picky, i)
+  }
+
   prove keeps_up(requests, chosen[higher], chosen[lower])
-  asked_for_results(requests, ranked[i])
   asked_for_results(requests, ranked[j])
 }
 
@@ -87,9 +90,6 @@ proof fn unknown_is_tried(
     or requests.sum(request => request.cost) + unknown.terms.charge(1) > budget
 
   prove requests.sum(request => request.cost) >= 0
-  prove if is_in_reach(unknown, budget) { considered(ranked, budget, max_sources).has(unknown) }
-
-  asked_for_results(requests, unknown)
 }
 
 proof fn place_among_candidates(ranked: [Prospect], budget: Int, is_picky: Bool, at: Int) {
@@ -97,8 +97,6 @@ proof fn place_among_candidates(ranked: [Prospect], budget: Int, is_picky: Bool,
 
   spec place = candidates(ranked[..at], budget, is_picky).size
   claim candidates(ranked, budget, is_picky).get(place) == ranked[at]
-
-  filter_join(ranked[..at + 1], ranked[at + 1..], each => is_candidate(each, budget, is_picky))
 }
 
 proof fn asked_for_results(requests: [Request], prospect: Prospect) {

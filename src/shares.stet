@@ -38,8 +38,6 @@ pub fn divide(bids: [Bid], budget: Count) -> List<Count> {
 
   var funded_weight = i128(0)
   for at, bid in bids {
-    invariant funded_weight == weight_funded(bids, results[..at])
-
     if results[at] > 0 { funded_weight += i128(bid.weight) }
   }
 

@@ -57,8 +57,6 @@ proof fn others_stay_current(
 
   claim every other in others { other.at != turn.at }
   claim is_up_to_date(others, bids, results.with_item_at(turn.at, after), favors_first)
-
-  permutation_distinct(others + [turn], turns, each => each.at)
 }
 
 // If a better bid would fall behind this turn's, then its own turn would have come first.
@@ -88,10 +86,7 @@ proof fn first_turn_is_fair(
       keeps_up(bids[i].terms, results[i], bids[j].terms, after)
     }
   } by {
-    if turns.first_where(other => other.at == i) is some(other) {
-      prove not goes_before(other, turn)
-      prove other.cost > turn.cost
-    }
+    if turns.first_where(other => other.at == i) is some(other) { prove other.cost > turn.cost }
 
     step_keeps_up(bids[i], results[i], bids[j], results[j], after, left)
   }
