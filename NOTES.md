@@ -8,6 +8,9 @@
   reported, and keeps its effect until the caller replaces it.
 - **"Larger" can only mean larger as far as the package knows:** the size that the caller stated, or
   else the estimate.
+- **When no sample has a hit, should an unknown source weigh more than the sampled ones?** It ranks
+  above them, but all get equal weight. So on a tight budget, two cheaper sources with no hits can be
+  asked in its place.
 
 ## Rules that must always hold
 1. A plan never costs me more than my budget.
@@ -17,6 +20,7 @@
 5. An archive is never thought to be smaller than what I've already seen of it.
 6. Budget isn't left unspent while a source that the plan is considering could use it.
 7. A sample is only called misleading after real searches have contradicted it.
+8. A call changes only the source that I name, and only `set_available` brings an unavailable one back.
 
 ## Other rules
 ### Words

@@ -53,6 +53,12 @@ test "when no sample has a hit, the unknown and the largest sources share the bu
   expect asked(ranked, 52) == "new=10 large=10 small=2"
 }
 
+test "when no sample has a hit, it takes two cheaper sources to crowd out an unknown one" {
+  costly = Prospect("new", Terms { cost_per_query: 22 }, true, :unknown, hits: 0, sampled: 0)
+  expect asked([costly, sampled("a", 0, 500)], 22) == "new=100"
+  expect asked([costly, sampled("a", 0, 500), sampled("b", 0, 500)], 22) == "a=1 b=1"
+}
+
 test "hits in a source that can't be asked don't keep the others from being tried" {
   ranked = [sampled("down", 9, 10_000, is_available: false), sampled("barren", 0, 500)]
   expect asked(ranked, 50) == "barren=5"
