@@ -71,6 +71,19 @@ test "a source is unknown after an empty sample, or once its samples are forgott
   expect plan.asked() == "parish=10 state=10 attic=10"
 }
 
+test "cheap archives that seem to have nothing don't crowd out an unsampled one" {
+  var catalog = Catalog()
+  catalog.add_source("attic", Terms { cost_per_query: 2 })
+  for number in 0..500 {
+    catalog.add_source("{number}")
+    catalog.add_sample("{number}", documents(0, 1, 1))
+  }
+
+  plan = catalog.plan(Query("comet"), 400)
+  expect plan.requests[0] == Request { source: "attic", results: 100, cost: 2 }
+  expect plan.requests.size == 399
+}
+
 test "a mistaken name is refused, and changes nothing" {
   var catalog = archives()
   missing = NoSuchSource { name: "State" }
