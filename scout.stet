@@ -206,6 +206,7 @@ pub fn Catalog.plan(self, query: Query, budget: Count, max_sources: Count? = non
   spec considered = requests.considered(result.ranking, budget, max_sources else @sources.size)
   claim requests.fills(result.requests, considered, budget)
   claim requests.follows_ranking(result.requests, considered)
+  claim requests.puts_the_unknown_first(result.requests, considered, budget)
   claim requests.serves_the_best(
     result.requests,
     considered,

@@ -24,6 +24,7 @@ pub fn choose(ranked: [Prospect], budget: Count, max_sources: Count) -> List<Req
   spec listed = considered(ranked, budget, max_sources)
   claim fills(result, listed, budget)
   claim follows_ranking(result, listed)
+  claim puts_the_unknown_first(result, listed, budget)
   claim serves_the_best(result, listed, listed.map(each => worth(each, ranked, budget)))
   claim every request in result {
     any prospect in ranked { is_allowed(request, prospect) }

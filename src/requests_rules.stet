@@ -106,6 +106,23 @@ spec fn tries_the_unknown(requests: [Request], ranked: [Prospect], budget: Int) 
   }
 }
 
+// An unknown source never goes unasked for want of what was spent on sources that seem empty.
+pub spec fn puts_the_unknown_first(requests: [Request], chosen: [Prospect], budget: Int) -> Bool {
+  left = budget - requests.sum(request => request.cost)
+  spare = left + spent_on_the_empty(requests, chosen)
+  every each in chosen {
+    if each.forecast is :unknown and is_in_reach(each, spare) { results_from(requests, each) > 0 }
+  }
+}
+
+spec fn spent_on_the_empty(requests: [Request], chosen: [Prospect]) -> Int {
+  range_list(0, chosen.size).sum(at => if seems_empty(chosen[at]) {
+    chosen[at].terms.charge(results_from(requests, chosen[at]))
+  } else {
+    0
+  })
+}
+
 spec fn is_asked(requests: [Request], prospect: Prospect) -> Bool {
   requests.any(request => request.source == prospect.source)
 }
