@@ -8,9 +8,6 @@
   reported, and keeps its effect until the caller replaces it.
 - **"Larger" can only mean larger as far as the package knows:** the size that the caller stated, or
   else the estimate.
-- **When no sample has a hit, should an unknown source weigh more than the sampled ones?** It ranks
-  above them, but all get equal weight. So on a tight budget, two cheaper sources with no hits can be
-  asked in its place.
 
 ## Rules that must always hold
 1. A plan never costs me more than my budget.
@@ -46,7 +43,8 @@
 - The plan considers the first `max_sources` sources that are available, and from which the whole
   budget could buy a result. It may ask fewer.
 - A source whose sample has no hits is only considered if no source that could be asked has any. Then
-  all that are considered get equal weight.
+  all that are considered get equal weight. But before it gets anything, each unknown source gets its
+  first result, in order of rank, as far as the budget goes.
 - Spending is in proportion to expected answers, and a source isn't asked until its share covers its
   cost per query. So a cheap source may be asked when a costly one above it isn't. But the best source
   is only left out if those that are asked hold more between them.

@@ -82,6 +82,12 @@ fn fund(chosen: [Prospect], bids: [Bid], budget: Count) -> List<Request> {
     every j in i + 1..bids.size { bids[i].weight >= bids[j].weight }
   }
 
+  proved require every i in 0..chosen.size {
+    every j in i + 1..chosen.size {
+      if seems_empty(chosen[i]) { seems_empty(chosen[j]) }
+    }
+  }
+
   proved require every at, each in chosen {
     is_in_reach(each, budget)
       and bids[at].terms == each.terms
@@ -92,13 +98,16 @@ fn fund(chosen: [Prospect], bids: [Bid], budget: Count) -> List<Request> {
   claim result.sum(request => request.cost) <= budget
   claim fills(result, chosen, budget)
   claim follows_ranking(result, chosen)
+  claim puts_the_unknown_first(result, chosen, budget)
   claim serves_the_best(result, chosen, bids.map(each => Int(each.weight)))
   claim result.size <= chosen.size and result.is_empty() == chosen.is_empty()
   claim every request in result {
     any prospect in chosen { is_allowed(request, prospect) }
   }
 
-  granted = shares.divide(bids, budget)
+  // Sources with no hits mustn't crowd out the unknown ones, which are all that rank above them.
+  favored = chosen.find_where(prospect => hits(prospect) == 0) else 0
+  granted = shares.divide(bids, budget, favored)
   var requests = List<Request>()
   for at, results in granted {
     invariant requests.sum(request => request.cost) == shares.total_cost(bids, granted[..at])
@@ -113,9 +122,11 @@ fn fund(chosen: [Prospect], bids: [Bid], budget: Count) -> List<Request> {
 
     if results == 0 { continue }
     Prospect { source, terms, .. } = chosen[at]
+    prove terms.charge(results) <= budget
     requests.push(Request { source, results, cost: Int(terms.cost(results)) })
   }
 
+  proof unknown_come_first(requests, chosen, bids, granted, budget, favored)
   requests
 }
 

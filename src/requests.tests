@@ -53,10 +53,19 @@ test "when no sample has a hit, the unknown and the largest sources share the bu
   expect asked(ranked, 52) == "new=10 large=10 small=2"
 }
 
-test "when no sample has a hit, it takes two cheaper sources to crowd out an unknown one" {
+test "when no sample has a hit, cheaper sources don't crowd out an unknown one" {
   costly = Prospect("new", Terms { cost_per_query: 22 }, true, :unknown, hits: 0, sampled: 0)
   expect asked([costly, sampled("a", 0, 500)], 22) == "new=100"
-  expect asked([costly, sampled("a", 0, 500), sampled("b", 0, 500)], 22) == "a=1 b=1"
+  expect asked([costly, sampled("a", 0, 500), sampled("b", 0, 500)], 22) == "new=100"
+  expect asked([costly, sampled("a", 0, 500), sampled("b", 0, 500)], 33) == "new=100 a=1"
+}
+
+test "every unknown source that fits is asked before any whose sample has no hits" {
+  unknown = [30, 40, 20].map(
+    cost => Prospect("new{cost}", Terms { cost_per_query: cost }, true, :unknown, 0, sampled: 0)
+  )
+
+  expect asked(unknown + [sampled("a", 0, 500)], 61) == "new30=100 new20=100 a=1"
 }
 
 test "hits in a source that can't be asked don't keep the others from being tried" {

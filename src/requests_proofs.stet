@@ -92,6 +92,38 @@ proof fn unknown_is_tried(
   prove requests.sum(request => request.cost) >= 0
 }
 
+proof fn unknown_come_first(
+  requests: [Request],
+  chosen: [Prospect],
+  bids: [Bid],
+  granted: [Count],
+  budget: Count,
+  favored: Size,
+) {
+  require chosen.size == bids.size == granted.size
+  require shares.is_full_division(bids, budget, granted)
+  require shares.serves_the_favored(bids, budget, granted, favored)
+  require requests.sum(request => request.cost) == shares.total_cost(bids, granted)
+  require every at, each in chosen {
+    bids[at].terms == each.terms
+      and bids[at].most >= 1
+      and results_from(requests, each) == granted[at]
+  }
+
+  require if chosen.any(each => seems_empty(each)) {
+    every at, each in chosen { seems_empty(each) == (at >= favored) }
+  }
+
+  claim puts_the_unknown_first(requests, chosen, budget)
+
+  prove spent_on_the_empty(requests, chosen)
+    == if chosen.any(each => seems_empty(each)) {
+      shares.spent_on_the_rest(bids, granted, favored)
+    } else {
+      0
+    }
+}
+
 proof fn place_among_candidates(ranked: [Prospect], budget: Int, is_picky: Bool, at: Int) {
   require 0 <= at < ranked.size, is_candidate(ranked[at], budget, is_picky)
 

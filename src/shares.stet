@@ -21,10 +21,11 @@ data Turn { at: Size, weight: PositiveCount, cost: Count }
 const growth_divisor = 64
 
 // Returns how many results to request for each bid. The best bid comes first, and a tie goes to the
-// earlier one.
-pub fn divide(bids: [Bid], budget: Count) -> List<Count> {
+// earlier one. The first `favored` bids each get a result, if they can, before the rest get any.
+pub fn divide(bids: [Bid], budget: Count, favored: Size = 0) -> List<Count> {
   claim is_full_division(bids, budget, result)
   claim respects_order(bids, result)
+  claim serves_the_favored(bids, budget, result, favored)
 
   // The first bid is only left out if it can't be met, or if those that are met outweigh it.
   claim if bids.first() is some(best) and could_grow(best, 0, budget) {
@@ -33,36 +34,37 @@ pub fn divide(bids: [Bid], budget: Count) -> List<Count> {
 
   // Buying what's cheapest for its weight can leave too little for the best source. That's only
   // right if the others hold more between them.
-  results = share_out(bids, budget, favors_first: false)
-  if bids.is_empty() or results[0] > 0 { return results }
+  results = share_out(bids, budget, favored)
+  if favored > 0 or bids.is_empty() or results[0] > 0 { return results }
 
   var funded_weight = i128(0)
   for at, bid in bids {
     if results[at] > 0 { funded_weight += i128(bid.weight) }
   }
 
-  if funded_weight > bids[0].weight { results } else { share_out(bids, budget, favors_first: true) }
+  if funded_weight > bids[0].weight { results } else { share_out(bids, budget, favored: 1) }
 }
 
-fn share_out(bids: [Bid], budget: Count, favors_first: Bool) -> List<Count> {
+fn share_out(bids: [Bid], budget: Count, favored: Size) -> List<Count> {
   claim is_full_division(bids, budget, result)
   claim respects_order(bids, result)
+  claim serves_the_favored(bids, budget, result, favored)
   claim terminates
-  claim if favors_first and bids.first() is some(best) and could_grow(best, 0, budget) {
+  claim if favored > 0 and bids.first() is some(best) and could_grow(best, 0, budget) {
     result[0] > 0
   }
 
   var results = List<Count>.filled(bids.size, 0), left = budget, queue = Heap<Turn>()
   for at, bid in bids {
     invariant is_heap(queue.items(), goes_before)
-    invariant is_up_to_date(queue.items(), bids, results, favors_first)
+    invariant is_up_to_date(queue.items(), bids, results, favored)
     invariant every turn in queue.items() { turn.at < at }
     invariant every i in 0..at {
       if could_grow(bids[i], 0, left) { is_queued(queue.items(), i) }
     }
 
     if next_turn(at, bid, 0, left) is some(turn) {
-      first = if favors_first and at == 0 { Turn { ..turn, cost: 0 } } else { turn }
+      first = if at < favored { Turn { ..turn, cost: 0 } } else { turn }
       proof turns_are_ordered(queue.items() + [first])
       queue.push(first, goes_before)
     }
@@ -75,28 +77,34 @@ fn share_out(bids: [Bid], budget: Count, favors_first: Bool) -> List<Count> {
     invariant is_strict_weak_order(queue.items(), goes_before)
     invariant total_cost(bids, results) + left == budget
     invariant turns == queue.items() and is_heap(queue.items(), goes_before)
-    invariant is_up_to_date(queue.items(), bids, results, favors_first)
+    invariant is_up_to_date(queue.items(), bids, results, favored)
     invariant every i in 0..bids.size { is_all_or_nothing_if_free(bids[i], results[i]) }
     invariant respects_order(bids, results)
-    invariant if favors_first and bids.first() is some(best) and could_grow(best, 0, budget) {
+    invariant if favored > 0 and bids.first() is some(best) and could_grow(best, 0, budget) {
       results[0] > 0 or left == budget
     }
 
+    invariant spent_on_the_rest(bids, results, favored) == 0
+      or serves_the_favored(bids, budget, results, favored)
     invariant every i in 0..bids.size { results[i] <= bids[i].most }
     invariant every i in 0..bids.size {
       if could_grow(bids[i], results[i], left) { is_queued(queue.items(), i) }
     }
 
+    prove is_current(turn, bids, results, favored)
     bid = bids[turn.at]
     before = results[turn.at]
     after = grown(bid, before, left)
-    proof first_turn_is_fair(turns, turn, bids, results, left, after, favors_first)
-    proof others_stay_current(turns, turn, queue.items(), bids, results, after, favors_first)
+    proof first_turn_is_fair(turns, turn, bids, results, left, after, favored)
+    proof favored_go_first(turns, turn, bids, results, left, favored)
+    proof others_stay_current(turns, turn, queue.items(), bids, results, after, favored)
     proof one_more_is_queued(queue.items(), turn, turns)
     proof cost_of_change(bids, results, turn.at, after)
+    proof rest_after_change(bids, results, turn.at, after, favored)
     proof wanted_after_change(bids, results, turn.at, after)
     left -= Int(bid.terms.cost(after) - bid.terms.cost(before))
     results[turn.at] = after
+    prove bid.terms.charge(after) + left <= budget
     if next_turn(turn.at, bid, after, left) is some(next) {
       proof turns_are_ordered(queue.items() + [next])
       prove after > before
@@ -173,6 +181,19 @@ pub spec fn keeps_up(terms: Terms, results: Int, worse_terms: Terms, worse_resul
     and terms.cost_per_result <= worse_terms.cost_per_result
   (if terms.charge(1) <= worse_terms.charge(1) and worse_results > 0 { results > 0 })
     and if is_no_dearer { worse_results <= results + results / 64 }
+}
+
+// A favored bid only gets nothing if it couldn't be met even with all that the rest were given.
+pub spec fn serves_the_favored(bids: [Bid], budget: Int, results: [Count], favored: Int) -> Bool {
+  spare = budget - total_cost(bids, results) + spent_on_the_rest(bids, results, favored)
+  results.size == bids.size and every at in 0..min(favored, bids.size) {
+    results[at] > 0 or not could_grow(bids[at], 0, spare)
+  }
+}
+
+pub spec fn spent_on_the_rest(bids: [Bid], results: [Count], favored: Int) -> Int {
+  range_list(0, min(bids.size, results.size))
+    .sum(at => if at < favored { 0 } else { bids[at].terms.charge(results[at]) })
 }
 
 pub spec fn weight_funded(bids: [Bid], results: [Count]) -> Int {

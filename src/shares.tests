@@ -46,10 +46,13 @@ type SmallWeight = Int where 1 <= it <= 30
 test "it agrees with buying one result at a time" (
   rows: List<(SmallWeight, Small, Small, Small)>,
   budget: u8,
+  favored: Small,
 ) {
   bids =
     rows.map(((weight, per_query, per_result, most)) => bid(weight, per_query, per_result, most))
-  expect divide(bids, budget).map(results => Int(results)) == plain_shares.divide(bids, budget)
+  expect divide(bids, budget).map(results => Int(results)) == plain_shares.divide(bids, budget, 0)
+  expect divide(bids, budget, favored).map(results => Int(results))
+    == plain_shares.divide(bids, budget, favored)
 }
 
 test "on the same terms, the heavier bid never gets less" (

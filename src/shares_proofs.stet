@@ -3,14 +3,14 @@
 part of shares
 
 // Each bid has at most one turn, which has its weight and its next cost.
-spec fn is_up_to_date(turns: [Turn], bids: [Bid], results: [Count], favors_first: Bool) -> Bool {
+spec fn is_up_to_date(turns: [Turn], bids: [Bid], results: [Count], favored: Size) -> Bool {
   turns.all_distinct(turn => turn.at)
-    and every turn in turns { is_current(turn, bids, results, favors_first) }
+    and every turn in turns { is_current(turn, bids, results, favored) }
 }
 
-spec fn is_current(turn: Turn, bids: [Bid], results: [Count], favors_first: Bool) -> Bool {
+spec fn is_current(turn: Turn, bids: [Bid], results: [Count], favored: Size) -> Bool {
   if turn.at >= min(bids.size, results.size) { return false }
-  is_favored = favors_first and turn.at == 0 and results[0] == 0
+  is_favored = turn.at < favored and results[turn.at] == 0
   turn.weight == bids[turn.at].weight
     and turn.cost == if is_favored { 0 } else { bids[turn.at].terms.charge(results[turn.at] + 1) }
 }
@@ -31,12 +31,29 @@ proof fn cost_of_change(bids: [Bid], results: [Count], at: Int, after: Count) {
   spec changed = results.with_item_at(at, after)
   claim total_cost(bids, changed) - bids[at].terms.charge(after)
     == total_cost(bids, results) - bids[at].terms.charge(results[at])
+  claim bids[at].terms.charge(after) <= total_cost(bids, changed)
 
   sum_differs_at(
     range_list(0, bids.size),
     at,
     i => bids[i].terms.charge(changed[i]),
     i => bids[i].terms.charge(results[i]),
+  )
+}
+
+proof fn rest_after_change(bids: [Bid], results: [Count], at: Int, after: Count, favored: Size) {
+  require 0 <= at < bids.size == results.size
+
+  spec changed = results.with_item_at(at, after)
+  spec extra = bids[at].terms.charge(after) - bids[at].terms.charge(results[at])
+  claim spent_on_the_rest(bids, changed, favored)
+    == spent_on_the_rest(bids, results, favored) + if at < favored { 0 } else { extra }
+
+  sum_differs_at(
+    range_list(0, bids.size),
+    at,
+    i => if i < favored { 0 } else { bids[i].terms.charge(changed[i]) },
+    i => if i < favored { 0 } else { bids[i].terms.charge(results[i]) },
   )
 }
 
@@ -50,13 +67,33 @@ proof fn others_stay_current(
   bids: [Bid],
   results: [Count],
   after: Count,
-  favors_first: Bool,
+  favored: Size,
 ) {
-  require is_up_to_date(turns, bids, results, favors_first), is_permutation(others + [turn], turns)
+  require is_up_to_date(turns, bids, results, favored), is_permutation(others + [turn], turns)
   require turn.at < results.size
 
   claim every other in others { other.at != turn.at }
-  claim is_up_to_date(others, bids, results.with_item_at(turn.at, after), favors_first)
+  claim is_up_to_date(others, bids, results.with_item_at(turn.at, after), favored)
+}
+
+// While a favored bid could be met but has nothing, only it or an earlier one can have the turn.
+proof fn favored_go_first(
+  turns: [Turn],
+  turn: Turn,
+  bids: [Bid],
+  results: [Count],
+  left: Count,
+  favored: Size,
+) {
+  require is_up_to_date(turns, bids, results, favored), bids.size == results.size
+  require is_minimum(turn, turns, goes_before)
+  require every i in 0..bids.size {
+    if could_grow(bids[i], results[i], left) { is_queued(turns, i) }
+  }
+
+  claim every i in 0..min(favored, bids.size) {
+    if results[i] == 0 and could_grow(bids[i], 0, left) { turn.at <= i }
+  }
 }
 
 // If a better bid would fall behind this turn's, then its own turn would have come first.
@@ -67,10 +104,10 @@ proof fn first_turn_is_fair(
   results: [Count],
   left: Count,
   after: Count,
-  favors_first: Bool,
+  favored: Size,
 ) {
-  require respects_order(bids, results), is_up_to_date(turns, bids, results, favors_first)
-  require is_current(turn, bids, results, favors_first), is_minimum(turn, turns, goes_before)
+  require respects_order(bids, results), is_up_to_date(turns, bids, results, favored)
+  require is_current(turn, bids, results, favored), is_minimum(turn, turns, goes_before)
   require every i in 0..bids.size {
     if could_grow(bids[i], results[i], left) { is_queued(turns, i) }
   }
@@ -103,7 +140,7 @@ proof fn step_keeps_up(
   require keeps_up(bid.terms, results, worse.terms, before), is_one_step(worse, before, after, left)
   require results < bid.most, is_all_or_nothing_if_free(bid, results)
   require if could_grow(bid, results, left) {
-    bid.terms.charge(results + 1) > worse.terms.charge(before + 1)
+    bid.terms.charge(results + 1) > worse.terms.charge(before + 1) or (results > 0 and before == 0)
   }
 
   claim keeps_up(bid.terms, results, worse.terms, after)

@@ -120,8 +120,10 @@ pub fn requests(ranked: [Archive], query: Query, budget: Int, max_sources: Int?)
     most: archive.most_results(query),
   })
 
+  unknown = considered.count(archive => archive.estimate(query) is none)
+  favored = if has_hits or unknown == considered.size { 0 } else { unknown }
   var made = List<Request>()
-  for at, results in plain_shares.divide(bids, budget) {
+  for at, results in plain_shares.divide(bids, budget, favored) {
     cost = plain_shares.cost(considered[at].terms, results)
     if results > 0 {
       made.push(Request { source: considered[at].name, results, cost })

@@ -24,8 +24,15 @@ fn buy_one_by_one(bids: [Bid], budget: Int, take start: List<Int>) -> List<Int> 
   }
 }
 
-pub fn divide(bids: [Bid], budget: Int) -> List<Int> {
-  var start = List.filled(bids.size, 0)
+pub fn divide(bids: [Bid], budget: Int, favored: Int) -> List<Int> {
+  var start = List.filled(bids.size, 0), left = budget
+  for at, bid in bids.first_items(favored) {
+    if bid.most > 0 and cost(bid.terms, 1) <= left {
+      start[at] = 1
+      left -= cost(bid.terms, 1)
+    }
+  }
+
   results = buy_one_by_one(bids, budget, start)
   best = bids.first() else return results
   funded = List.filled_by(bids.size, at => if results[at] > 0 { bids[at].weight } else { 0 })
