@@ -12,6 +12,15 @@ test "a soft hyphen doesn't end a word, and a zero-width space does" {
   expect split("ar\u{ad}chive\u{200b}box") == ["archive", "box"]
 }
 
+test "a symbol or a fraction isn't part of the word beside it" {
+  expect split("Kodak™ camera") == ["kodak", "tm", "camera"]
+  expect split("1½ miles") == ["1", "1", "2", "miles"]
+  expect split("①flood") == ["1", "flood"]
+  expect split("№5") == ["no", "5"]
+}
+
+test "a raised or lowered digit is a digit" { expect split("CO₂ m³") == ["co2", "m3"] }
+
 test "a vowel sign stays in its word" { expect split("हिन्दी भाषा").size == 2 }
 
 test "each Chinese character is a word" {
