@@ -32,3 +32,24 @@ test "the shortcut for ASCII gives the same words" (bytes: List<u8>) {
   for byte in bytes { text.push_char(Char(byte % 128)) }
   expect split_ascii(text) == split_unicode(text)
 }
+
+// Every character with this Unicode property, which is named as in a regular expression.
+fn characters(property: Str) -> List<Char> {
+  ranges = unicode.property_ranges(property) else panic("Unicode has this property")
+  var found = List<Char>()
+  for range in ranges.chunks(2) {
+    for code in range[0]..=range[1] {
+      found.push(Char.of(u32(code)) else panic("it isn't a surrogate"))
+    }
+  }
+
+  found
+}
+
+test "no symbol, punctuation, space or fraction hides the words on either side of it" {
+  for c in characters(each("Symbol", "Punctuation", "Separator", "Other_Number")) {
+    if "⁰¹²³⁴⁵⁶⁷⁸⁹₀₁₂₃₄₅₆₇₈₉".contains("{c}") { continue }
+    words = split("river{c}flood")
+    expect words.first() == "river" and words.last() == "flood"
+  }
+}
