@@ -3,7 +3,7 @@
 import text_search
 import unicode
 
-type Role = in_word | whole_word | separator | invisible
+type Role = in_word | mark | whole_word | separator | invisible
 
 const ascii_word_bytes = ascii_set_where(c => c is 'a'..='z' | '0'..='9')
 
@@ -32,10 +32,11 @@ fn split_ascii(text: Str) -> List<Text> {
 
 fn split_unicode(text: Str) -> List<Text> {
   var words = List<Text>(), word = ""
-  folded = text_search.fold(unicode.nfkc(text))
+  folded = text_search.fold(unicode.nfkc(with_symbols_apart(text)))
   for c in folded.chars {
     match role(c) {
       :in_word => word.push_char(c)
+      :mark => if not word.is_empty() { word.push_char(c) }
       :whole_word => {
         end_word(edit word, edit words)
         words.push("{c}")
@@ -49,6 +50,22 @@ fn split_unicode(text: Str) -> List<Text> {
   words
 }
 
+// NFKC spells some symbols out, as in "TM" for ™ and "1/2" for ½. Without spaces around them, those
+// letters and digits would become part of the words beside them.
+fn with_symbols_apart(text: Str) -> Text {
+  var spaced = ""
+  for c in text.chars {
+    if is_symbol(c) { spaced.add(" {c} ") } else { spaced.push_char(c) }
+  }
+
+  spaced
+}
+
+fn is_symbol(c: Char) -> Bool {
+  if c is '¹' | '²' | '³' | '⁰'..='⁹' | '₀'..='₉' { return false }  // These are digits, as in CO₂.
+  unicode.category(c) is :currency_symbol | :other_symbol | :other_number
+}
+
 fn end_word(edit word: Text, edit words: List<Text>) {
   if not word.is_empty() { words.push(replace(edit word, "")) }
 }
@@ -56,7 +73,7 @@ fn end_word(edit word: Text, edit words: List<Text>) {
 fn role(c: Char) -> Role {
   if c == '\u{200b}' { return :separator }  // A zero-width space is invisible, but it ends a word.
   if unicode.is_default_ignorable(c) { return :invisible }
-  if unicode.category(c) is :nonspacing_mark | :spacing_mark { return :in_word }
+  if unicode.category(c) is :nonspacing_mark | :spacing_mark { return :mark }
   if not unicode.is_letter(c) and not unicode.is_digit(c) { return :separator }
 
   // Chinese and Japanese have no spaces, so a whole sentence would otherwise be one word.
