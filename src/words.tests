@@ -27,6 +27,13 @@ test "each Chinese character is a word" {
   expect split("1931年长江flood") == ["1931", "年", "长", "江", "flood"]
 }
 
+test "the long vowel sign of Japanese isn't part of the word after it" {
+  expect split("サーバーLinux") == ["サ", "ー", "バ", "ー", "linux"]
+  expect split("センター1927") == ["セ", "ン", "タ", "ー", "1927"]
+}
+
+test "the Chinese zero is a word" { expect split("一九〇〇") == ["一", "九", "〇", "〇"] }
+
 test "the shortcut for ASCII gives the same words" (bytes: List<u8>) {
   var text = ""
   for byte in bytes { text.push_char(Char(byte % 128)) }
