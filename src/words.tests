@@ -60,3 +60,13 @@ test "no symbol, punctuation, space or fraction hides the words on either side o
     expect words.first() == "river" and words.last() == "flood"
   }
 }
+
+test "every letter or numeral that Chinese or Japanese uses is apart from its neighbors" {
+  for c in characters(each("scx=Han", "scx=Hiragana", "scx=Katakana")) {
+    // The half-width voicing signs are marks, though Unicode calls them letters.
+    if c is '\u{ff9e}' | '\u{ff9f}' { continue }
+    if not unicode.is_letter(c) and unicode.category(c) != :letter_number { continue }
+    own = unicode.nfkc("{c}").char_list().map(part => "{part}")
+    expect split("river{c}flood").join(" ") == "river {own.join(" ")} flood"
+  }
+}
