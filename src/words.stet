@@ -73,9 +73,17 @@ fn end_word(edit word: Text, edit words: List<Text>) {
 fn role(c: Char) -> Role {
   if c == '\u{200b}' { return :separator }  // A zero-width space is invisible, but it ends a word.
   if unicode.is_default_ignorable(c) { return :invisible }
-  if unicode.category(c) is :nonspacing_mark | :spacing_mark { return :mark }
-  if not unicode.is_letter(c) and not unicode.is_digit(c) { return :separator }
+  category = unicode.category(c)
+  if category is :nonspacing_mark | :spacing_mark { return :mark }
+  if not unicode.is_letter(c) and category is not :decimal_number | :letter_number {
+    return :separator
+  }
 
   // Chinese and Japanese have no spaces, so a whole sentence would otherwise be one word.
-  if unicode.script(c) is :han | :hiragana | :katakana { :whole_word } else { :in_word }
+  if is_chinese_or_japanese(c) { :whole_word } else { :in_word }
+}
+
+// Unicode gives no script to the few letters that these scripts share, such as ー.
+fn is_chinese_or_japanese(c: Char) -> Bool {
+  unicode.script(c) is :han | :hiragana | :katakana or c is 'ー' | '〆' | '〱'..='〵' | '〼'
 }
