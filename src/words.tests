@@ -8,6 +8,15 @@ test "case, accents and the way that a letter was typed don't matter" {
   expect split("Москва—РЕКА") == split("москва река")
 }
 
+test "case doesn't matter in Coptic or Cherokee" {
+  expect split("Ⲭⲏⲙⲓ") == split("ⲭⲏⲙⲓ")
+  expect split("ᏣᎳᎩ") == split("ꮳꮃꭹ")
+}
+
+test "the tie that library catalogs put over two letters is ignored" {
+  expect split("T\u{fe20}S\u{fe21}vetaeva") == ["tsvetaeva"]
+}
+
 test "a soft hyphen doesn't end a word, and a zero-width space does" {
   expect split("ar\u{ad}chive\u{200b}box") == ["archive", "box"]
 }
