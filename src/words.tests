@@ -79,3 +79,18 @@ test "every letter or numeral that Chinese or Japanese uses is apart from its ne
     expect split("river{c}flood").join(" ") == "river {own.join(" ")} flood"
   }
 }
+
+test "every letter is the same word in either case" {
+  for c in characters("Cased_Letter") {
+    word = split("{c}")
+    expect not word.is_empty()
+    expect split("{unicode.upper_char(c)}") == word and split("{unicode.lower_char(c)}") == word
+  }
+}
+
+test "no accent or other mark that alphabets share changes a word" {
+  for c in characters("Inherited") {
+    if unicode.category(c) != :nonspacing_mark { continue }
+    expect split("flo{c}od") == ["flood"] and split("年{c}flood") == ["年", "flood"]
+  }
+}
