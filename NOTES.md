@@ -22,6 +22,7 @@
 ## Other rules
 ### Words
 - A word is a run of letters and digits. Case and accents are ignored, and there's no stemming.
+  The Russian й isn't и, and vowel signs, as in Hindi, and Japanese voicing marks have to match.
 - A symbol that stands for letters or digits, such as ™ or ½, is read as those, apart from the words
   beside it. A raised or lowered digit is a digit, so CO₂ is CO2, and a footnote's ¹ joins its word.
 - Each Chinese or Japanese character is a word. Other scripts without spaces, such as Thai, aren't split.

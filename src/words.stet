@@ -7,7 +7,7 @@ type Role = in_word | mark | whole_word | separator | invisible
 
 const ascii_word_bytes = ascii_set_where(c => c is 'a'..='z' | '0'..='9')
 
-// Returns the words in order, in lower case and without accents.
+// Returns the words in order, in one case and without accents.
 pub fn split(text: Str) -> List<Text> {
   claim never panics
   claim terminates
@@ -31,8 +31,10 @@ fn split_ascii(text: Str) -> List<Text> {
 }
 
 fn split_unicode(text: Str) -> List<Text> {
+  // `text_search.fold` only knows the case of the common alphabets. It has to come first, since
+  // case folding would turn a Greek accent, the iota subscript, into a letter.
+  folded = unicode.fold_simple(text_search.fold(unicode.nfkc(with_symbols_apart(text))))
   var words = List<Text>(), word = ""
-  folded = text_search.fold(unicode.nfkc(with_symbols_apart(text)))
   for c in folded.chars {
     match role(c) {
       :in_word => word.push_char(c)
@@ -74,7 +76,11 @@ fn role(c: Char) -> Role {
   if c == '\u{200b}' { return :separator }  // A zero-width space is invisible, but it ends a word.
   if unicode.is_default_ignorable(c) { return :invisible }
   category = unicode.category(c)
-  if category is :nonspacing_mark | :spacing_mark { return :mark }
+  if category is :nonspacing_mark | :spacing_mark {
+    // A mark that scripts share is an accent. A script's own, such as a vowel sign, is spelling.
+    return if unicode.script(c) is :inherited { :invisible } else { :mark }
+  }
+
   if not unicode.is_letter(c) and category is not :decimal_number | :letter_number {
     return :separator
   }
