@@ -68,7 +68,6 @@ proof fn not_passed_over(
   prove higher < lower < chosen.size by {
     // A source's place is the number of candidates above it.
     place_among_candidates(ranked, budget, is_picky, j)
-    place_among_candidates(ranked[..j], budget, is_picky, i)
   }
 
   prove keeps_up(requests, chosen[higher], chosen[lower])

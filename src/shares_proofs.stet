@@ -118,11 +118,13 @@ proof fn first_turn_is_fair(
   spec j = turn.at
   claim respects_order(bids, results.with_item_at(j, after))
 
+  // A better bid that's waiting has a dearer turn, or has a result while this one gets its first.
   prove every i in 0..j {
     if bids[i].weight >= bids[j].weight and results[i] < bids[i].most {
       keeps_up(bids[i].terms, results[i], bids[j].terms, after)
     }
   } by {
+    // The better bid's turn didn't come first, though it has as much weight.
     if turns.first_where(other => other.at == i) is some(other) { prove other.cost > turn.cost }
 
     step_keeps_up(bids[i], results[i], bids[j], results[j], after, left)
