@@ -8,6 +8,23 @@
   reported, and keeps its effect until the caller replaces it.
 - **"Larger" can only mean larger as far as the package knows:** the size that the caller stated, or
   else the estimate.
+- **Should a source that isn't asked give up its place of `max_sources`?** It keeps it. With a budget of
+  100, two places and costs of 60, 60 and 5, only the first is asked, even if the third is unknown.
+  Passing the place down would use the other 40.
+- **Should the budget go by the answers that a source holds, or by those that it buys?** It goes by
+  those held. A budget of 100 buys one result each from two sources that hold 600 and charge 50 a
+  result, though it would buy 100 from one that holds 1,000 and charges 100 a query.
+- **Should spare budget go to sources with no hits?** Not if any source has a hit. One hit in an
+  archive of 100 keeps an archive of a million from being asked, though its sample of 100 could well
+  have missed thousands of answers.
+- **Should a full page erase what a total showed?** It does, as any later report of that query would.
+  A forecast of 500,000 is wrong by a total of 100, and then right by a page with those same 100.
+- **Is the allowance for luck too wide?** It can explain away up to 4 hits. So a forecast of 40,000
+  from 4 hits counts as right when the archive has 4. An exact Poisson bound would catch that.
+- **Is a sample misleading when only the size was wrong?** Here it is. A good sample whose size is
+  `:at_least` can be listed as understating, and stating the true size doesn't clear it.
+- **Should saved bytes have a checksum?** They have none, so the caller's storage has to catch damage.
+  One flipped bit can bring an unavailable source back. A checksum would change the saved format.
 
 ## Rules that must always hold
 1. A plan never costs me more than my budget.
@@ -31,7 +48,7 @@
 - A source's samples are pooled, and a document counts once. If its text changes, the latest is kept.
 - An id that's twice in one sample isn't an overlap. An empty sample changes nothing.
 - The size is Schnabel's estimate with Chapman's correction. Until two samples overlap it's
-  `:at_least`, which is a likely lower bound and not a certain one.
+  `:at_least`, which can be too high: two samples of 100 give 10,000, even from an archive of 5,000.
 - A stated size replaces the estimate. If more documents than that have been seen, the size is
   `:at_least` the number seen.
 
