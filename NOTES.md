@@ -1,30 +1,13 @@
 # Notes
 
 ## Open questions
-- **What is a good answer?** The spec doesn't say. Here it's a document that has all of the query's
-  words, or any of them if the caller prefers.
-- **Should a misleading sample lower its source's rank?** The spec only asks that it be reported, and
-  a penalty could put a larger collection below a smaller one with the same evidence. So it's
-  reported, and keeps its effect until the caller replaces it.
-- **"Larger" can only mean larger as far as the package knows:** the size that the caller stated, or
-  else the estimate.
 - **Should a source that isn't asked give up its place of `max_sources`?** It keeps it. With a budget of
   100, two places and costs of 60, 60 and 5, only the first is asked, even if the third is unknown.
   Passing the place down would use the other 40.
-- **Should the budget go by the answers that a source holds, or by those that it buys?** It goes by
-  those held. A budget of 100 buys one result each from two sources that hold 600 and charge 50 a
-  result, though it would buy 100 from one that holds 1,000 and charges 100 a query.
-- **Should spare budget go to sources with no hits?** Not if any source has a hit. One hit in an
-  archive of 100 keeps an archive of a million from being asked, though its sample of 100 could well
-  have missed thousands of answers.
 - **Should a full page erase what a total showed?** It does, as any later report of that query would.
   A forecast of 500,000 is wrong by a total of 100, and then right by a page with those same 100.
 - **Is the allowance for luck too wide?** It can explain away up to 4 hits. So a forecast of 40,000
   from 4 hits counts as right when the archive has 4. An exact Poisson bound would catch that.
-- **Is a sample misleading when only the size was wrong?** Here it is. A good sample whose size is
-  `:at_least` can be listed as understating, and stating the true size doesn't clear it.
-- **Should saved bytes have a checksum?** They have none, so the caller's storage has to catch damage.
-  One flipped bit can bring an unavailable source back. A checksum would change the saved format.
 
 ## Rules that must always hold
 1. A plan never costs me more than my budget.
@@ -38,6 +21,7 @@
 
 ## Other rules
 ### Words
+- A good answer is a document that has all of the query's words, or any of them if the caller prefers.
 - A word is a run of letters and digits. Case and accents are ignored, and there's no stemming.
   The Russian й isn't и, and vowel signs, as in Hindi, and Japanese voicing marks have to match.
 - A symbol that stands for letters or digits, such as ™ or ½, is read as those, apart from the words
@@ -55,6 +39,7 @@
 ### Ranking
 - Sources rank by expected answers. A tie goes to a sampled source over an unknown one, then to the
   larger, then to the one whose first result is cheaper, and then to the one that was added first.
+- "Larger" goes by the size that the caller stated, or else by the estimate.
 - An unknown source is planned for as if it had the mean of the sampled sources' estimates, but no
   more than its stated size, and at least 1. In a tie, one of unknown size counts as the largest.
 - An unavailable source keeps its place in the ranking.
@@ -64,10 +49,14 @@
   budget could buy a result. It may ask fewer.
 - A source whose sample has no hits is only considered if no source that could be asked has any. Then
   all that are considered get equal weight. But before it gets anything, each unknown source gets its
-  first result, in order of rank, as far as the budget goes.
+  first result, in order of rank, as far as the budget goes. So one hit in an archive of 100 keeps
+  even spare budget from an archive of a million whose sample has none.
 - Spending is in proportion to expected answers, and a source isn't asked until its share covers its
   cost per query. So a cheap source may be asked when a costly one above it isn't. But the best source
   is only left out if those that are asked hold more between them.
+- The budget follows the answers that a source holds, and not those that it buys. A budget of 100 buys
+  one result each from two sources that hold 600 and charge 50 a result, though it would buy 100 from
+  one that holds 1,000 and charges 100 a query.
 - A sampled source isn't asked for more than its expected answers, or with no hits, for more than one
   hit would stand for. An unknown one isn't asked for more than its stated size, or 1 if that's 0.
   Budget that nobody can use is left unspent.
@@ -79,6 +68,12 @@
 - A sample is misleading if it was wrong in the same direction for 3 of the last 5 different queries
   that could have shown that error. A query that's reported again replaces its earlier report.
   A query of one word is the same query with either matching.
+- A misleading sample is reported, and isn't demoted. It keeps its effect until the caller replaces it.
+- A sample can be misleading when only the size was wrong. A good one whose size is `:at_least` can be
+  listed as understating, and stating the true size doesn't clear it.
 - Later reports can clear a sample, and so does `forget_samples`. Adding a sample doesn't.
 - A report on an unsampled source has no effect.
 - A catalog keeps a hash of each reported query, and not its text.
+
+### Saving
+- Saved bytes have no checksum, so the caller's storage has to catch damage.
