@@ -201,6 +201,12 @@ pub fn Catalog.plan(self, query: Query, budget: Count, max_sources: Count? = non
   }
 
   claim requests.passes_nobody_over(result.requests, result.ranking)
+  claim requests.wastes_no_place(
+    result.requests,
+    result.ranking,
+    budget,
+    max_sources else @sources.size,
+  )
 
   // The requests follow from the ranking that's returned with them.
   spec considered = requests.considered(result.ranking, budget, max_sources else @sources.size)

@@ -19,6 +19,7 @@ pub fn choose(ranked: [Prospect], budget: Count, max_sources: Count) -> List<Req
   claim result.sum(request => request.cost) <= budget
   claim result.size <= max_sources
   claim passes_nobody_over(result, ranked)
+  claim wastes_no_place(result, ranked, budget, max_sources)
   claim if max_sources >= ranked.size { tries_the_unknown(result, ranked, budget) }
 
   spec listed = considered(ranked, budget, max_sources)

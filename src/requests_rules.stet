@@ -98,6 +98,20 @@ pub spec fn passes_nobody_over(requests: [Request], ranked: [Prospect]) -> Bool 
   }
 }
 
+// While a place is free, what's left of the budget couldn't buy a result from any source that isn't
+// asked, apart from those that are left out for want of hits.
+pub spec fn wastes_no_place(
+  requests: [Request],
+  ranked: [Prospect],
+  budget: Int,
+  max_sources: Count,
+) -> Bool {
+  left = budget - requests.sum(request => request.cost)
+  requests.size == max_sources or every each in ranked {
+    if is_candidate(each, left, has_hits_in_reach(ranked, budget)) { is_asked(requests, each) }
+  }
+}
+
 // What's left of the budget couldn't buy a result from any unknown source that isn't asked.
 spec fn tries_the_unknown(requests: [Request], ranked: [Prospect], budget: Int) -> Bool {
   left = budget - requests.sum(request => request.cost)
