@@ -1,9 +1,6 @@
 # Notes
 
 ## Open questions
-- **Should a source that isn't asked give up its place of `max_sources`?** It keeps it. With a budget of
-  100, two places and costs of 60, 60 and 5, only the first is asked, even if the third is unknown.
-  Passing the place down would use the other 40.
 - **Should a full page erase what a total showed?** It does, as any later report of that query would.
   A forecast of 500,000 is wrong by a total of 100, and then right by a page with those same 100.
 - **Is the allowance for luck too wide?** It can explain away up to 4 hits. So a forecast of 40,000
@@ -18,6 +15,8 @@
 6. Budget isn't left unspent while a source that the plan is considering could use it.
 7. A sample is only called misleading after real searches have contradicted it.
 8. A call changes only the source that I name, and only `set_available` brings an unavailable one back.
+9. While a plan has a place free, no source that would have been considered but for `max_sources` goes
+   unasked if what's left of my budget could buy a result from it.
 
 ## Other rules
 ### Words
@@ -46,7 +45,7 @@
 
 ### Dividing the budget
 - The plan considers the first `max_sources` sources that are available, and from which the whole
-  budget could buy a result. It may ask fewer.
+  budget could buy a result. The budget is divided among those, and it may ask fewer.
 - A source whose sample has no hits is only considered if no source that could be asked has any. Then
   all that are considered get equal weight. But before it gets anything, each unknown source gets its
   first result, in order of rank, as far as the budget goes. So one hit in an archive of 100 keeps
@@ -57,6 +56,9 @@
 - The budget follows the answers that a source holds, and not those that it buys. A budget of 100 buys
   one result each from two sources that hold 600 and charge 50 a result, though it would buy 100 from
   one that holds 1,000 and charges 100 a query.
+- Then, while fewer than `max_sources` are asked, the places that are left go down the ranking, to the
+  sources that would have been considered but for `max_sources`. Each is asked for as many results as
+  it could use and what's left can buy, or is skipped if that's none. Requests are in order of rank.
 - A sampled source isn't asked for more than its expected answers, or with no hits, for more than one
   hit would stand for. An unknown one isn't asked for more than its stated size, or 1 if that's 0.
   Budget that nobody can use is left unspent.

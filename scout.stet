@@ -196,23 +196,22 @@ pub fn Catalog.plan(self, query: Query, budget: Count, max_sources: Count? = non
     if source.is_available and source.sample.size() == 0 {
       result.requests.any(request => request.source == name)
         or result.cost + source.terms.charge(1) > budget
-        or (max_sources is some(limit) and limit < @sources.size)
+        or (max_sources is some(limit) and result.requests.size == limit < @sources.size)
     }
   }
 
   claim requests.passes_nobody_over(result.requests, result.ranking)
-  claim requests.wastes_no_place(
-    result.requests,
-    result.ranking,
-    budget,
-    max_sources else @sources.size,
-  )
 
   // The requests follow from the ranking that's returned with them.
-  spec considered = requests.considered(result.ranking, budget, max_sources else @sources.size)
-  claim requests.fills(result.requests, considered, budget)
-  claim requests.follows_ranking(result.requests, considered)
-  claim requests.puts_the_unknown_first(result.requests, considered, budget)
+  spec places = max_sources else @sources.size
+  spec eligible = requests.eligible(result.ranking, budget)
+  spec considered = requests.considered(eligible, places)
+  spec placed = requests.placed(result.requests, eligible, places)
+  claim placed.size >= considered.size
+  claim requests.wastes_no_place(result.requests, result.ranking, budget, places)
+  claim requests.fills(result.requests, placed, budget)
+  claim requests.follows_ranking(result.requests, placed)
+  claim requests.puts_the_unknown_first(result.requests, placed, budget)
   claim requests.serves_the_best(
     result.requests,
     considered,

@@ -20,13 +20,16 @@ pub fn choose(ranked: [Prospect], budget: Count, max_sources: Count) -> List<Req
   claim result.size <= max_sources
   claim passes_nobody_over(result, ranked)
   claim wastes_no_place(result, ranked, budget, max_sources)
-  claim if max_sources >= ranked.size { tries_the_unknown(result, ranked, budget) }
 
-  spec listed = considered(ranked, budget, max_sources)
+  spec all = eligible(ranked, budget)
+  spec first = considered(all, max_sources)
+  spec listed = placed(result, all, max_sources)
+  claim listed.size >= first.size
   claim fills(result, listed, budget)
   claim follows_ranking(result, listed)
   claim puts_the_unknown_first(result, listed, budget)
-  claim serves_the_best(result, listed, listed.map(each => worth(each, ranked, budget)))
+  claim serves_the_best(result, first, first.map(each => worth(each, ranked, budget)))
+  claim tries_the_unknown(result, ranked, budget) or result.size == max_sources < ranked.size
   claim every request in result {
     any prospect in ranked { is_allowed(request, prospect) }
   }
@@ -36,48 +39,36 @@ pub fn choose(ranked: [Prospect], budget: Count, max_sources: Count) -> List<Req
   // A small sample misses most rare topics. So if none has a hit, there's nothing to weigh the
   // sources by, but that's no reason to ask nobody.
   is_blind = not ranked.any(prospect => can_ask(prospect, budget) and (hits(prospect) else 0) > 0)
-  chosen = shortlist(ranked, budget, max_sources, is_blind)
+  chosen = shortlist(ranked, budget, is_blind)
   typical = typical_answers(ranked)
   bids = chosen.map(each => bid(each, if is_blind { 1 } else { each.weight(typical) }))
   prove every at, each in chosen { bids[at].weight == worth(each, ranked, budget) }
-  requests = fund(chosen, bids, budget)
+  requests = fund(chosen, bids, budget, max_sources)
   proof ranking_is_served(requests, ranked, budget, max_sources)
   requests
 }
 
-// The first few sources that can be asked. Those with no hits are only wanted if `is_blind`.
-fn shortlist(
-  ranked: [Prospect],
-  budget: Count,
-  max_sources: Count,
-  is_blind: Bool,
-) -> List<Prospect> {
+// The sources that can be asked. Those with no hits are only wanted if `is_blind`.
+fn shortlist(ranked: [Prospect], budget: Count, is_blind: Bool) -> List<Prospect> {
   proved require is_blind == not has_hits_in_reach(ranked, budget)
 
-  claim result == considered(ranked, budget, max_sources)
+  claim result == eligible(ranked, budget)
   claim if is_by_expected_answers(ranked, mean_answers(ranked)) {
     is_by_expected_answers(result, mean_answers(ranked))
   }
 
   claim if ranked.all_distinct(each => each.source) { result.all_distinct(each => each.source) }
-  claim result.size <= max_sources
   claim every prospect in result { ranked.has(prospect) and is_in_reach(prospect, budget) }
-  claim if result.is_empty() and max_sources > 0 {
+  claim if result.is_empty() {
     every each in ranked {
       not (is_in_reach(each, budget) and (is_blind or hits(each) != 0))
     }
   }
 
-  var chosen = List<Prospect>()
-  for prospect in ranked {
-    if chosen.size == max_sources { break }
-    if can_ask(prospect, budget) and (is_blind or hits(prospect) != 0) { chosen.push(prospect) }
-  }
-
-  chosen
+  ranked.filter(prospect => can_ask(prospect, budget) and (is_blind or hits(prospect) != 0))
 }
 
-fn fund(chosen: [Prospect], bids: [Bid], budget: Count) -> List<Request> {
+fn fund(chosen: [Prospect], bids: [Bid], budget: Count, max_sources: Count) -> List<Request> {
   proved require bids.size == chosen.size and chosen.all_distinct(prospect => prospect.source)
   proved require every i in 0..bids.size {
     every j in i + 1..bids.size { bids[i].weight >= bids[j].weight }
@@ -97,22 +88,27 @@ fn fund(chosen: [Prospect], bids: [Bid], budget: Count) -> List<Request> {
   }
 
   claim result.sum(request => request.cost) <= budget
-  claim fills(result, chosen, budget)
-  claim follows_ranking(result, chosen)
-  claim puts_the_unknown_first(result, chosen, budget)
-  claim serves_the_best(result, chosen, bids.map(each => Int(each.weight)))
-  claim result.size <= chosen.size and result.is_empty() == chosen.is_empty()
+
+  spec first = considered(chosen, max_sources)
+  spec listed = placed(result, chosen, max_sources)
+  claim listed.size >= first.size
+  claim fills(result, listed, budget)
+  claim follows_ranking(result, listed)
+  claim puts_the_unknown_first(result, listed, budget)
+  claim serves_the_best(result, first, bids[..first.size].map(each => Int(each.weight)))
+  claim result.size <= max_sources and result.is_empty() == first.is_empty()
   claim every request in result {
     any prospect in chosen { is_allowed(request, prospect) }
   }
 
   // Sources with no hits mustn't crowd out the unknown ones, which are all that rank above them.
   favored = chosen.find_where(prospect => hits(prospect) == 0) else 0
-  granted = shares.divide(bids, budget, favored)
+  granted = shares.allot(bids, budget, max_sources, favored)
   var requests = List<Request>()
   for at, results in granted {
     invariant requests.sum(request => request.cost) == shares.total_cost(bids, granted[..at])
-    invariant requests.size <= at and requests.all_distinct(request => request.source)
+    invariant requests.size == shares.places_used(granted[..at])
+      and requests.all_distinct(request => request.source)
     invariant every request in requests {
       any i in 0..at { is_allowed(request, chosen[i]) }
     }
@@ -127,7 +123,10 @@ fn fund(chosen: [Prospect], bids: [Bid], budget: Count) -> List<Request> {
     requests.push(Request { source, results, cost: Int(terms.cost(results)) })
   }
 
-  proof unknown_come_first(requests, chosen, bids, granted, budget, favored)
+  spec reached = granted.size
+  prove placed(requests, chosen, max_sources) == chosen[..reached]
+  prove shares.total_cost(bids[..reached], granted) == shares.total_cost(bids, granted)
+  proof unknown_come_first(requests, chosen[..reached], bids[..reached], granted, budget, favored)
   requests
 }
 

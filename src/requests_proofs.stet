@@ -1,4 +1,4 @@
-// Why what holds of the sources that are considered holds of the whole ranking. Nothing here runs.
+// Why what holds of the sources that had a place holds of the whole ranking. Nothing here runs.
 
 part of requests
 
@@ -8,14 +8,17 @@ proof fn ranking_is_served(
   budget: Count,
   max_sources: Count,
 ) {
-  spec chosen = considered(ranked, budget, max_sources)
+  spec chosen = placed(requests, eligible(ranked, budget), max_sources)
 
   require ranked.all_distinct(prospect => prospect.source)
   require is_by_expected_answers(ranked, mean_answers(ranked))
   require fills(requests, chosen, budget), follows_ranking(requests, chosen)
+  require requests.size <= max_sources,
+    chosen.size >= considered(eligible(ranked, budget), max_sources).size
 
   claim passes_nobody_over(requests, ranked)
-  claim if max_sources >= ranked.size { tries_the_unknown(requests, ranked, budget) }
+  claim wastes_no_place(requests, ranked, budget, max_sources)
+  claim tries_the_unknown(requests, ranked, budget) or requests.size == max_sources < ranked.size
 
   prove every i in 0..ranked.size {
     every j in i + 1..ranked.size {
@@ -24,16 +27,17 @@ proof fn ranking_is_served(
       }
     }
   } by {
-    not_passed_over(requests, ranked, budget, max_sources, i, j)
+    not_passed_over(requests, ranked, budget, chosen.size, i, j)
   }
 
+  spec left = budget - requests.sum(request => request.cost)
   prove every each in ranked {
-    if each.is_available and each.forecast is :unknown and max_sources >= ranked.size {
+    if chosen == eligible(ranked, budget)
+        and is_candidate(each, left, has_hits_in_reach(ranked, budget)) {
       is_asked(requests, each)
-        or requests.sum(request => request.cost) + each.terms.charge(1) > budget
     }
   } by {
-    unknown_is_tried(requests, ranked, budget, max_sources, each)
+    affordable_is_asked(requests, ranked, budget, each)
   }
 }
 
@@ -41,11 +45,13 @@ proof fn not_passed_over(
   requests: [Request],
   ranked: [Prospect],
   budget: Count,
-  max_sources: Count,
+  reached: Int,
   i: Int,
   j: Int,
 ) {
-  spec chosen = considered(ranked, budget, max_sources)
+  require 0 <= reached <= eligible(ranked, budget).size
+
+  spec chosen = eligible(ranked, budget)[..reached]
 
   require ranked.all_distinct(prospect => prospect.source)
   require is_by_expected_answers(ranked, mean_answers(ranked))
@@ -74,19 +80,18 @@ proof fn not_passed_over(
   asked_for_results(requests, ranked[j])
 }
 
-proof fn unknown_is_tried(
+proof fn affordable_is_asked(
   requests: [Request],
   ranked: [Prospect],
   budget: Count,
-  max_sources: Count,
-  unknown: Prospect,
+  prospect: Prospect,
 ) {
-  require fills(requests, considered(ranked, budget, max_sources), budget),
-    max_sources >= ranked.size
-  require ranked.has(unknown), unknown.is_available, unknown.forecast is :unknown
+  spec left = budget - requests.sum(request => request.cost)
 
-  claim is_asked(requests, unknown)
-    or requests.sum(request => request.cost) + unknown.terms.charge(1) > budget
+  require fills(requests, eligible(ranked, budget), budget)
+  require ranked.has(prospect), is_candidate(prospect, left, has_hits_in_reach(ranked, budget))
+
+  claim is_asked(requests, prospect)
 
   prove requests.sum(request => request.cost) >= 0
 }

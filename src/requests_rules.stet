@@ -16,10 +16,23 @@ pub spec fn is_in_reach(prospect: Prospect, budget: Int) -> Bool {
   prospect.is_available and prospect.terms.charge(1) <= budget
 }
 
-// The sources that a plan considers. An unknown source is never left out for want of hits.
-pub spec fn considered(ranked: [Prospect], budget: Int, max_sources: Count) -> [Prospect] {
-  all = candidates(ranked, budget, has_hits_in_reach(ranked, budget))
+// The sources that a plan would consider but for `max_sources`. An unknown source is never left out
+// for want of hits.
+pub spec fn eligible(ranked: [Prospect], budget: Int) -> [Prospect] {
+  candidates(ranked, budget, has_hits_in_reach(ranked, budget))
+}
+
+// The sources that the budget is divided among.
+pub spec fn considered(all: [Prospect], max_sources: Count) -> [Prospect] {
   all[..min(all.size, max_sources)]
+}
+
+// The sources that had a place, whether or not they used it. That's all of them while a place is
+// free, and otherwise those down to the one that took the last.
+pub spec fn placed(requests: [Request], all: [Prospect], max_sources: Count) -> [Prospect] {
+  if requests.size < max_sources { return all }
+  last = all.find_last_where(each => results_from(requests, each) > 0) else return []
+  all[..last + 1]
 }
 
 spec fn candidates(ranked: [Prospect], budget: Int, is_picky: Bool) -> [Prospect] {

@@ -20,6 +20,65 @@ data Turn { at: Size, weight: PositiveCount, cost: Count }
 // billions. The first 64 results are bought one by one.
 const growth_divisor = 64
 
+// Like `divide`, but at most `places` bids get anything. The budget is divided among the first
+// ones. A place that they don't use goes to the next bid that what's left can pay for. The result
+// ends with the last bid that had a place.
+pub fn allot(bids: [Bid], budget: Count, places: Count, favored: Size) -> List<Count> {
+  claim keeps_to_places(bids, places, result)
+  claim is_full_division(bids[..result.size], budget, result)
+  claim respects_order(bids[..result.size], result)
+  claim serves_the_favored(bids[..result.size], budget, result, favored)
+  claim if places > 0 and bids.first() is some(best) and could_grow(best, 0, budget) {
+    result[0] > 0 or weight_funded(bids[..min(places, bids.size)], result) > best.weight
+  }
+
+  // If all of the first bids are favored, none of them has to go ahead of the others.
+  first = bids.first_items(places)
+  var results = divide(first, budget, if favored < first.size { favored } else { 0 })
+  spec divided = results
+  var left = budget, free = places
+  for at, count in results {
+    invariant left == budget - total_cost(bids, results[..at])
+    invariant free == places - places_used(results[..at])
+
+    left -= Int(bids[at].terms.cost(count))
+    if count > 0 { free -= 1 }
+  }
+
+  while free > 0 and results.size < bids.size {
+    decreases bids.size - results.size
+    invariant first.size <= results.size <= bids.size
+    invariant left == budget - total_cost(bids[..results.size], results)
+    invariant free == places - places_used(results)
+    invariant free > 0 or results.last() != 0
+    invariant is_full_division(bids[..results.size], budget, results)
+    invariant respects_order(bids[..results.size], results)
+    invariant serves_the_favored(bids[..results.size], budget, results, favored)
+    invariant results[..first.size] == divided
+
+    bid = bids[results.size]
+    count = most_affordable(bid, left)
+    proof place_is_passed_on(bids[..results.size], budget, results, favored, bid, count)
+    prove bids[..results.size] + [bid] == bids[..results.size + 1]
+    results.push(count)
+    left -= Int(bid.terms.cost(count))
+    if count > 0 { free -= 1 }
+  }
+
+  results
+}
+
+// As many results as the bid wants and `left` can pay for.
+fn most_affordable(bid: Bid, left: Count) -> Count {
+  claim result <= bid.most and bid.terms.charge(result) <= left
+  claim not could_grow(bid, result, left - bid.terms.charge(result))
+
+  Terms { cost_per_query, cost_per_result, .. } = bid.terms
+  if left < cost_per_query { return 0 }
+  if cost_per_result == 0 { return bid.most }
+  min(bid.most, (left - cost_per_query) / cost_per_result)
+}
+
 // Returns how many results to request for each bid. The best bid comes first, and a tie goes to the
 // earlier one. The first `favored` bids each get a result, if they can, before the rest get any.
 pub fn divide(bids: [Bid], budget: Count, favored: Size = 0) -> List<Count> {
@@ -158,6 +217,18 @@ pub spec fn is_full_division(bids: [Bid], budget: Int, results: [Count]) -> Bool
 pub spec fn total_cost(bids: [Bid], results: [Count]) -> Int {
   range_list(0, min(bids.size, results.size)).sum(at => bids[at].terms.charge(results[at]))
 }
+
+// The results go down to the bid that takes the last place, or to the end if a place is left free.
+pub spec fn keeps_to_places(bids: [Bid], places: Int, results: [Count]) -> Bool {
+  min(places, bids.size) <= results.size <= bids.size
+    and if places_used(results) < places {
+      results.size == bids.size
+    } else {
+      places_used(results) == places and results.last() != 0
+    }
+}
+
+pub spec fn places_used(results: [Count]) -> Int { results.count(count => count > 0) }
 
 pub spec fn could_grow(bid: Bid, results: Int, left: Int) -> Bool {
   results < bid.most and bid.terms.charge(results + 1) - bid.terms.charge(results) <= left

@@ -40,6 +40,13 @@ test "the largest numbers neither overflow nor take long" {
   expect 2.9 < F64(results[0]) / F64(results[1]) < 3.1
 }
 
+test "a place that's passed on is paid for without overflow" {
+  top = Int.max_value()
+  costly = bid(top, top - 9, 0)
+  expect allot([costly, costly, bid(1, top, top), bid(1, 1, 2, top), bid(1, 0, 0)], top, 2, 0)
+    == [1000, 0, 0, 4]
+}
+
 type Small = Int where 0 <= it <= 12
 type SmallWeight = Int where 1 <= it <= 30
 

@@ -1,4 +1,4 @@
-// Why `share_out` keeps its claims. Nothing here runs.
+// Why `share_out` and `allot` keep their claims. Nothing here runs.
 
 part of shares
 
@@ -175,4 +175,31 @@ proof fn wanted_after_change(bids: [Bid], results: [Count], at: Int, after: Coun
     i => max(bids[i].most - changed[i], 0),
     i => max(bids[i].most - results[i], 0),
   )
+}
+
+// A bid that buys all that it can with what the others left takes nothing from them.
+proof fn place_is_passed_on(
+  bids: [Bid],
+  budget: Count,
+  results: [Count],
+  favored: Size,
+  next: Bid,
+  count: Count,
+) {
+  spec left = budget - total_cost(bids, results) - next.terms.charge(count)
+
+  require is_full_division(bids, budget, results), respects_order(bids, results)
+  require serves_the_favored(bids, budget, results, favored)
+  require count <= next.most, left >= 0, not could_grow(next, count, left)
+
+  claim total_cost(bids + [next], results + [count]) == budget - left
+  claim is_full_division(bids + [next], budget, results + [count])
+  claim respects_order(bids + [next], results + [count])
+  claim serves_the_favored(bids + [next], budget, results + [count], favored)
+
+  prove total_cost(bids + [next], results + [count]) == budget - left
+  prove spent_on_the_rest(bids + [next], results + [count], favored)
+    == spent_on_the_rest(bids, results, favored)
+      + if bids.size < favored { 0 } else { next.terms.charge(count) }
+  prove if bids.size < favored { spent_on_the_rest(bids, results, favored) == 0 }
 }

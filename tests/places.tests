@@ -1,6 +1,8 @@
 // What becomes of a place of `max_sources` that a source doesn't use.
 
+import random
 import scout { Catalog, Document, Query, Terms }
+import ./plain_catalog { Archive }
 
 // The archive has 1,000 documents, and its sample has 100.
 fn Catalog.add_sampled(edit self, name: Str, hits: Int, per_query: Int, per_result: Int = 0) {
@@ -64,4 +66,45 @@ test "a free source takes a spare place even when the budget is spent" {
   catalog.set_terms("b", Terms { cost_per_query: 100 })
   catalog.add_sampled("c", hits: 1, per_query: 0)
   expect catalog.asked() == "a=100 c=10 for 100"
+}
+
+// Most of these cost much of the budget, so that places often go unused.
+fn draw_archive(edit rng: random.Rng, name: Str, most_hits: Int) -> Archive {
+  hits = rng.below(most_hits + 1)
+  Archive {
+    name,
+    terms: Terms {
+      cost_per_query: rng.below(1 << rng.between(2, 6)),
+      cost_per_result: rng.below(3),
+      max_results: 1 + rng.below(12),
+    },
+    is_available: rng.below(8) > 0,
+    stated_size: rng.below(200),
+    draws: [
+      List.filled_by(4 * rng.below(3), number => Document {
+        id: "{number}",
+        text: if number < hits { "flood" } else { "harvest" },
+      }),
+    ],
+  }
+}
+
+test "plans with few places agree with a plain list of archives" (seed: Int) {
+  var rng = random.new(seed), catalog = Catalog()
+  most_hits = 3 * rng.below(2)
+  archives = List.filled_by(10, at => draw_archive(edit rng, "{at}", most_hits))
+  for archive in archives {
+    catalog.add_source(archive.name, archive.terms)
+    catalog.set_available(archive.name, archive.is_available)
+    catalog.set_size(archive.name, archive.stated_size)
+    catalog.add_sample(archive.name, archive.draws[0])
+  }
+
+  query = Query("flood")
+  ranked = plain_catalog.ranking(archives, query)
+  for max_sources in 0..=6 {
+    budget = rng.below(70)
+    expect catalog.plan(query, budget, max_sources).requests
+      == plain_catalog.requests(ranked, query, budget, max_sources)
+  }
 }

@@ -105,15 +105,15 @@ pub fn ranking(archives: [Archive], query: Query) -> List<Archive> {
 }
 
 pub fn requests(ranked: [Archive], query: Query, budget: Int, max_sources: Int?) -> List<Request> {
-  var considered =
+  var eligible =
     ranked.filter(archive => archive.is_available and plain_shares.cost(archive.terms, 1) <= budget)
-  has_hits = considered.any(archive => archive.estimate(query) is some(found) and found.hits > 0)
+  has_hits = eligible.any(archive => archive.estimate(query) is some(found) and found.hits > 0)
   if has_hits {
-    considered.retain(archive => archive.estimate(query)?.hits != 0)
+    eligible.retain(archive => archive.estimate(query)?.hits != 0)
   }
 
-  if max_sources is some(limit) { considered.truncate(limit) }
-
+  places = max_sources else eligible.size
+  considered = eligible.first_items(places)
   bids = considered.map(archive => Bid {
     terms: archive.terms,
     weight: if has_hits { archive.weight(ranked, query) } else { 1 },
@@ -127,6 +127,19 @@ pub fn requests(ranked: [Archive], query: Query, budget: Int, max_sources: Int?)
     cost = plain_shares.cost(considered[at].terms, results)
     if results > 0 {
       made.push(Request { source: considered[at].name, results, cost })
+    }
+  }
+
+  for archive in eligible[considered.size..] {
+    left = budget - made.sum(request => request.cost)
+    var results = archive.most_results(query)
+    while plain_shares.cost(archive.terms, results) > left { results -= 1 }
+    if made.size < places and results > 0 {
+      made.push(Request {
+        source: archive.name,
+        results,
+        cost: plain_shares.cost(archive.terms, results),
+      })
     }
   }
 
