@@ -14,24 +14,39 @@ pub data Report {
 }
 
 pub fn bias(reports: [Report]) -> Bias? {
-  overstates = recent_errors(reports, report => report.shows_too_high()) >= 3
-  understates = recent_errors(reports, report => report.shows_too_low()) >= 3
+  var counted = List<Report>()
+  for report in reports {
+    if not report.defers_to_a_total(counted) { counted.push(report) }
+  }
+
+  overstates = recent_errors(counted, report => report.shows_too_high()).size >= 3
+  understates = recent_errors(reports, report => report.shows_too_low()).size >= 3
   if overstates and understates { return :both }
   if overstates { return :overstates }
   if understates { :understates } else { none }
 }
 
 // Reads back from the latest report, until five different queries have had their say.
-fn recent_errors(reports: [Report], verdict: fn(Report) -> Bool?) -> Int {
-  var queries = List<Text>(), errors = 0
+fn recent_errors(reports: [Report], verdict: fn(Report) -> Bool?) -> List<Report> {
+  var queries = List<Text>(), errors = List<Report>()
   for report in reverse reports {
+    if queries.size == 5 { break }
     was_wrong = verdict(report) else continue
-    if queries.size == 5 or queries.has(report.query) { continue }
+    if queries.has(report.query) { continue }
     queries.push(report.query)
-    if was_wrong { errors += 1 }
+    if was_wrong { errors.push(report) }
   }
 
   errors
+}
+
+// A page leaves a total's overstatement as it is, unless it would be none as a total itself.
+fn Report.defers_to_a_total(self, earlier: [Report]) -> Bool {
+  :page(_, good) = @outcome else return false
+  as_total = Report { ..self, outcome: :total(good) }
+  as_total.shows_too_high() == true
+    and recent_errors(earlier, report => report.shows_too_high())
+      .any(error => error.query == @query and error.outcome is :total(_))
 }
 
 fn Report.shows_too_high(self) -> Bool? {

@@ -1,5 +1,6 @@
 // Drawn series of reports on one archive.
 
+import bytes
 import random
 import scout { Bias, Catalog, Document, Outcome, Query, Terms }
 import ./plain_judge { Report }
@@ -58,6 +59,10 @@ fn check_series(seed: Int, length: Int) -> List<Bias?> {
     report = draw_report(edit rng, documents, max_results)
     catalog.report("state", Query(report.query), report.outcome)
     reports.push(report)
+    if rng.below(10) == 0 {
+      catalog = bytes.try_decode<Catalog>(bytes.encode(catalog)) else panic("it was just saved")
+    }
+
     expect bias_of(catalog) == plain_judge.bias(reports)
     biases.push(bias_of(catalog))
   }
