@@ -1,8 +1,11 @@
 # Notes
 
 ## Open questions
-- **Should a full page erase what a total showed?** It does, as any later report of that query would.
-  A forecast of 500,000 is wrong by a total of 100, and then right by a page with those same 100.
+- **Should a total's overstatement outlast pages once it's no longer among the last five?** It doesn't,
+  since the ticket only protects a remembered one. So pages can still clear a sample that totals
+  condemned for six queries or more. After totals of 100 for six that each forecast 500,000, a full page
+  for the first counts as right and pushes out the second's error, and so on. Three such pages clear it.
+  Stopping that would mean remembering more totals, or not counting such pages as right.
 - **Is the allowance for luck too wide?** It can explain away up to 4 hits. So a forecast of 40,000
   from 4 hits counts as right when the archive has 4. An exact Poisson bound would catch that.
 
@@ -17,6 +20,8 @@
 8. A call changes only the source that I name, and only `set_available` brings an unavailable one back.
 9. While a plan has a place free, no source that would have been considered but for `max_sources` goes
    unasked if what's left of my budget could buy a result from it.
+10. A page that shows no more than a total did for the same query never clears that total's
+    overstatement, while the source's samples and size are unchanged.
 
 ## Other rules
 ### Words
@@ -70,6 +75,8 @@
 - A sample is misleading if it was wrong in the same direction for 3 of the last 5 different queries
   that could have shown that error. A query that's reported again replaces its earlier report.
   A query of one word is the same query with either matching.
+- But a page leaves a remembered overstatement that came from a total as it is, along with its age. The
+  exception is a page whose good answers, taken as a total, would be no overstatement.
 - A misleading sample is reported, and isn't demoted. It keeps its effect until the caller replaces it.
 - A sample can be misleading when only the size was wrong. A good one whose size is `:at_least` can be
   listed as understating, and stating the true size doesn't clear it.
@@ -79,3 +86,4 @@
 
 ### Saving
 - Saved bytes have no checksum, so the caller's storage has to catch damage.
+- In a catalog that was saved before totals were told apart, every error counts as a page's.

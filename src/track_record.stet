@@ -42,7 +42,12 @@ const remembered_checks = 5
 const wrong_checks_to_mislead = 3
 
 // A query is kept as a hash, so that a catalog holds no text that people searched for.
-pub data Check { query_hash: u64, was_wrong: Bool }
+pub data Check {
+  query_hash: u64,
+  was_wrong: Bool,
+  // It's an overstatement that a total showed. A page can seldom see enough to disprove one.
+  outlasts_pages: Bool = false,
+}
 
 // The two kinds of error have a list each, since many outcomes can only reveal one of them, and
 // mustn't push out the evidence for the other.
@@ -60,14 +65,39 @@ pub fn TrackRecord.add(
 
   claim @is_fair_update_of(old self, query, estimate.answers, outcome)
 
+  // A total is always recorded as one, and a page that overstates as much leaves its error alone.
+  claim if estimate.hits > 0 and outcome is :total(_) {
+    @too_high.last() is some(check)
+      and check.query_hash == hash_of(query)
+      and check.was_wrong == was_too_high(estimate, documents, outcome)
+      and check.outlasts_pages == check.was_wrong
+  }
+
+  claim if outcome is :page(_, good)
+      and was_too_high(estimate, documents, :total(good)) == true
+      and (old @too_high).has(Check {
+        query_hash: hash_of(query),
+        was_wrong: true,
+        outlasts_pages: true,
+      }) {
+    @too_high == old @too_high
+  }
+
   // The plainest errors are always counted.
   spec error = Check { query_hash: hash_of(query), was_wrong: true }
-  claim if estimate.hits > 0 and outcome is :total(0) { @too_high.last() == error }
+  claim if estimate.hits > 0 and outcome is :total(0) {
+    @too_high.last() == Check { ..error, outlasts_pages: true }
+  }
+
   claim if outcome is :total(total) and total > 3 * documents { @too_low.last() == error }
 
   query_hash = hash_of(query)
-  if was_too_high(estimate, documents, outcome) is some(was_wrong) {
-    remember(edit @too_high, Check { query_hash, was_wrong })
+  agrees_with_a_total = outcome is :page(_, good)
+    and @too_high.any(check => check.query_hash == query_hash and check.outlasts_pages)
+    and was_too_high(estimate, documents, :total(good)) == true
+  if not agrees_with_a_total and was_too_high(estimate, documents, outcome) is some(was_wrong) {
+    outlasts_pages = was_wrong and outcome is :total(_)
+    remember(edit @too_high, Check { query_hash, was_wrong, outlasts_pages })
   }
 
   if was_too_low(estimate, documents, outcome) is some(was_wrong) {

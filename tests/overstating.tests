@@ -73,3 +73,12 @@ test "a page doesn't make a total's error any younger" {
   catalog.see("box", :total(500_000))
   expect catalog.bias() is none
 }
+
+test "once a total's error is forgotten, a page for that query counts as usual" {
+  var catalog = catalog_with(hits: 50)
+  catalog.see("ash elm oak fir yew box", :total(100))
+  catalog.see("ash elm", :page(20, 20))
+  expect catalog.bias() == :overstates
+  catalog.see("oak", :page(20, 20))
+  expect catalog.bias() is none
+}

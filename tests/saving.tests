@@ -20,6 +20,17 @@ test "a catalog that the first version saved still means the same" {
   expect catalog.misleading().is_empty()
 }
 
+// This was saved before errors were marked as coming from totals. Every document in the sample of
+// "state" is a hit for "ash", "elm" and "oak", and each had a total of 100 out of a million.
+const unmarked_totals: [u8] = embed "unmarked_totals.catalog"
+
+test "errors that were saved without their kind count as having come from pages" {
+  var catalog = bytes.try_decode<Catalog>(unmarked_totals) else panic("it should load")
+  expect catalog.misleading() == [Misleading { source: "state", bias: :overstates }]
+  catalog.report("state", Query("ash"), :page(20, 20))
+  expect catalog.misleading().is_empty()
+}
+
 test "bytes that are cut short are refused" {
   for size in 0..saved.size { expect bytes.try_decode<Catalog>(saved[..size]) is none }
 }
