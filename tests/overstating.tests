@@ -82,3 +82,34 @@ test "once a total's error is forgotten, a page for that query counts as usual" 
   catalog.see("oak", :page(20, 20))
   expect catalog.bias() is none
 }
+
+fn bias_after(hits: Int, outcome: Outcome) -> Bias? {
+  var catalog = catalog_with(hits)
+  catalog.see("ash elm oak", outcome)
+  catalog.bias()
+}
+
+test "luck doesn't excuse finding under a thirtieth of the forecast" {
+  expect bias_after(hits: 4, outcome: :total(4)) == :overstates
+  expect bias_after(hits: 4, outcome: :total(1333)) == :overstates
+  expect bias_after(hits: 4, outcome: :total(1334)) is none
+  expect bias_after(hits: 2, outcome: :total(666)) == :overstates
+  expect bias_after(hits: 3, outcome: :total(1000)) is none
+}
+
+test "such a page also has to have under a third of the results requested" {
+  expect bias_after(hits: 4, outcome: :page(20, 6)) == :overstates
+  expect bias_after(hits: 4, outcome: :page(20, 7)) is none
+}
+
+test "a single hit only overstates if nothing is found" {
+  expect bias_after(hits: 1, outcome: :total(4)) is none
+  expect bias_after(hits: 1, outcome: :total(0)) == :overstates
+}
+
+test "a full page doesn't clear a total that was under a thirtieth of the forecast" {
+  var catalog = catalog_with(hits: 4)
+  catalog.see("ash elm oak", :total(1000))
+  catalog.see("ash elm oak", :page(100, 100))
+  expect catalog.bias() == :overstates
+}
