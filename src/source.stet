@@ -60,12 +60,10 @@ pub spec fn Source.is_untried(self) -> Bool {
 pub spec fn Source.is_after_report(self, earlier: Source, query: Query, outcome: Outcome) -> Bool {
   if earlier.sample.size() == 0 { return identical(self, earlier) }
   documents = earlier.size().documents() else return false
-  answers = (earlier.sample.hits(query) * documents).ceil_div(earlier.sample.size())
+  hits = earlier.sample.hits(query)
+  answers = (hits * documents).ceil_div(earlier.sample.size())
+  limited = outcome.limited_to(earlier.terms.max_results)
   identical(self, Source { ..earlier, track_record: @track_record })
-    and @track_record.is_fair_update_of(
-      earlier.track_record,
-      query,
-      answers,
-      outcome.limited_to(earlier.terms.max_results),
-    )
+    and @track_record.is_fair_update_of(earlier.track_record, query, answers, limited)
+    and @track_record.counts_gross_errors(query, hits, answers, limited)
 }

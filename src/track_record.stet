@@ -84,6 +84,8 @@ pub fn TrackRecord.add(
   }
 
   // The plainest errors are always counted.
+  claim @counts_gross_errors(query, estimate.hits, estimate.answers, outcome)
+
   spec error = Check { query_hash: hash_of(query), was_wrong: true }
   claim if estimate.hits > 0 and outcome is :total(0) {
     @too_high.last() == Check { ..error, outlasts_pages: true }
@@ -192,6 +194,25 @@ pub spec fn TrackRecord.is_fair_update_of(
 ) -> Bool {
   gains_at_most(@too_high, earlier.too_high, hash_of(query), is_far_below(outcome, answers))
     and gains_at_most(@too_low, earlier.too_low, hash_of(query), is_far_above(outcome, answers))
+}
+
+// With two hits or more, finding under a thirtieth of the `answers` that were forecast stands as an
+// overstatement. A page also has to have under a third of the results requested.
+pub spec fn TrackRecord.counts_gross_errors(
+  self,
+  query: Query,
+  hits: Int,
+  answers: Int,
+  outcome: Outcome,
+) -> Bool {
+  is_gross = match outcome {
+    :total(total) => 30 * total < answers
+    :page(requested, good) => 30 * good < answers and 3 * good < requested
+  }
+
+  if hits >= 2 and is_gross {
+    @too_high.any(check => check.query_hash == hash_of(query) and check.was_wrong)
+  }
 }
 
 // There's at most one new error, which is this query's, and no query has come to count twice.

@@ -50,12 +50,20 @@ fn Report.defers_to_a_total(self, earlier: [Report]) -> Bool {
 }
 
 fn Report.shows_too_high(self) -> Bool? {
+  if @is_beyond_luck() { return true }
   (promised, found) = match @outcome {
     :total(total) => (@fewest_answers(), total)
     :page(requested, good) => (min(@fewest_answers(), min(requested, @max_results)), good)
   }
 
   if promised > 0 { 3 * found < promised } else { none }
+}
+
+fn Report.is_beyond_luck(self) -> Bool {
+  @hits >= 2 and match @outcome {
+    :total(total) => 30 * total < @forecast()
+    :page(requested, good) => 30 * good < @forecast() and 3 * good < min(requested, @max_results)
+  }
 }
 
 fn Report.shows_too_low(self) -> Bool? {
@@ -67,6 +75,8 @@ fn Report.shows_too_low(self) -> Bool? {
     :page(_, _) => none
   }
 }
+
+pub fn Report.forecast(self) -> Int { @answers_for(@hits) }
 
 pub fn Report.fewest_answers(self) -> Int { max(@answers_for(@hits - deviations(@hits)), @hits) }
 

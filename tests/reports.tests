@@ -8,7 +8,7 @@ import ./plain_judge { Report }
 const sample_size = 40
 
 // How many of the sampled documents are on each topic. There are more topics than are remembered.
-const topic_hits = [0, 0, 0, 0, 1, 2, 5, 9, 20, 40]
+const topic_hits = [0, 0, 0, 0, 1, 2, 3, 4, 5, 9, 20, 40]
 
 fn catalog_with(documents: Int, max_results: Int) -> Catalog {
   var catalog = Catalog()
@@ -40,9 +40,15 @@ fn draw_report(edit rng: random.Rng, documents: Int, max_results: Int) -> Report
     outcome: :total(0),
   }
 
-  edges = [0, report.fewest_answers() / 3, report.most_answers() * 3, report.most_answers() * 4]
-  found = max(edges[rng.below(4)] + rng.between(-2, 2), 0)
-  requested = max(edges[rng.below(4)] + rng.between(-1, 1), 0)
+  edges = [
+    0,
+    report.forecast() / 30,
+    report.fewest_answers() / 3,
+    report.most_answers() * 3,
+    report.most_answers() * 4,
+  ]
+  found = max(edges[rng.below(edges.size)] + rng.between(-2, 2), 0)
+  requested = max(edges[rng.below(edges.size)] + rng.between(-1, 1), 0)
   Report {
     ..report,
     outcome: if rng.below(2) == 0 { :total(found) } else { :page(requested, found) },
