@@ -6,8 +6,6 @@
   condemned for six queries or more. After totals of 100 for six that each forecast 500,000, a full page
   for the first counts as right and pushes out the second's error, and so on. Three such pages clear it.
   Stopping that would mean remembering more totals, or not counting such pages as right.
-- **Is the allowance for luck too wide?** It can explain away up to 4 hits. So a forecast of 40,000
-  from 4 hits counts as right when the archive has 4. An exact Poisson bound would catch that.
 
 ## Rules that must always hold
 1. A plan never costs me more than my budget.
@@ -71,6 +69,8 @@
 ### Misleading samples
 - A report is compared with what the sample predicts when the report is made. The prediction is wrong
   if it's out by more than a factor of 3, after allowing two standard deviations for luck in the hits.
+- With two hits or more, finding under a thirtieth of the prediction is an overstatement, whatever the
+  allowance for luck. For any overstatement, a page must also have under a third of the results requested.
 - A page counts as a request for no more than the source's `max_results`, since it can't return more.
 - A sample is misleading if it was wrong in the same direction for 3 of the last 5 different queries
   that could have shown that error. A query that's reported again replaces its earlier report.

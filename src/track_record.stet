@@ -37,6 +37,10 @@ pub type Bias = overstates | understates | both
 // A prediction is only wrong if it's out by more than this factor, after allowing for luck.
 const tolerance = 3
 
+// With two hits or more, luck can only make a prediction this many times too high. So with the
+// tolerance, finding under a thirtieth of it is always an error.
+const luckiest_factor = 10
+
 // A sample is misleading if it was wrong the same way for 3 of the last 5 queries that could tell.
 const remembered_checks = 5
 const wrong_checks_to_mislead = 3
@@ -95,7 +99,7 @@ pub fn TrackRecord.add(
 
   query_hash = hash_of(query)
   agrees_with_a_total = outcome is :page(_, good)
-    and @too_high.any(check => check.query_hash == query_hash and check.outlasts_pages)
+    and @too_high.has(Check { query_hash, was_wrong: true, outlasts_pages: true })
     and was_too_high(estimate, documents, :total(good)) == true
   if not agrees_with_a_total and was_too_high(estimate, documents, outcome) is some(was_wrong) {
     outlasts_pages = was_wrong and outcome is :total(_)
@@ -148,7 +152,11 @@ fn was_too_high(estimate: Estimate, documents: Count, outcome: Outcome) -> Bool?
 
   if estimate.hits == 0 { return none }
   sure_hits = max(estimate.hits - luck(estimate.hits), 0)
-  fewest = max(scale_up(sure_hits, estimate.sampled, documents), estimate.hits)
+  var fewest = max(scale_up(sure_hits, estimate.sampled, documents), estimate.hits)
+  if estimate.hits >= 2 {
+    fewest = max(fewest, estimate.answers.ceil_div(luckiest_factor))
+  }
+
   (promised, found) = match outcome {
     :total(total) => (fewest, total)
     :page(requested, good) => (min(fewest, requested), good)

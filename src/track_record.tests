@@ -16,6 +16,13 @@ test "a prediction is too high if under a third of it was found, allowing for lu
   expect was_too_high(with_hits(0), 10_000, :total(0)) is none
 }
 
+test "luck's limit is exact for the largest archive" {
+  top = Int.max_value()
+  estimate = Estimate { hits: 2, sampled: 2, answers: top }
+  expect was_too_high(estimate, top, :total(top / 30)) == true
+  expect was_too_high(estimate, top, :total(top / 30 + 1)) == false
+}
+
 test "a page is only judged by what was requested" {
   expect was_too_high(with_hits(50), 10_000, :page(9, 3)) == false
   expect was_too_high(with_hits(50), 10_000, :page(9, 2)) == true
