@@ -69,33 +69,29 @@ pub fn TrackRecord.add(
 
   claim @is_fair_update_of(old self, query, estimate.answers, outcome)
 
-  // A total is always recorded as one, and a page that overstates as much leaves its error alone.
+  spec error = Check { query_hash: hash_of(query), was_wrong: true }
+  spec total_error = Check { ..error, outlasts_pages: true }
+
+  // The plainest errors are always counted.
+  claim @counts_gross_errors(query, estimate.hits, estimate.answers, outcome)
+  claim if estimate.hits > 0 and outcome is :total(0) { @too_high.last() == total_error }
+  claim if outcome is :total(total) and total > 3 * documents { @too_low.last() == error }
+
+  // A total's error is marked as one, and a page that would be an error as a total leaves it alone.
   claim if estimate.hits > 0 and outcome is :total(_) {
-    @too_high.last() is some(check)
-      and check.query_hash == hash_of(query)
-      and check.was_wrong == was_too_high(estimate, documents, outcome)
-      and check.outlasts_pages == check.was_wrong
+    @too_high.last()
+      == if was_too_high(estimate, documents, outcome) == true {
+        total_error
+      } else {
+        Check { ..error, was_wrong: false }
+      }
   }
 
   claim if outcome is :page(_, good)
       and was_too_high(estimate, documents, :total(good)) == true
-      and (old @too_high).has(Check {
-        query_hash: hash_of(query),
-        was_wrong: true,
-        outlasts_pages: true,
-      }) {
+      and (old @too_high).has(total_error) {
     @too_high == old @too_high
   }
-
-  // The plainest errors are always counted.
-  claim @counts_gross_errors(query, estimate.hits, estimate.answers, outcome)
-
-  spec error = Check { query_hash: hash_of(query), was_wrong: true }
-  claim if estimate.hits > 0 and outcome is :total(0) {
-    @too_high.last() == Check { ..error, outlasts_pages: true }
-  }
-
-  claim if outcome is :total(total) and total > 3 * documents { @too_low.last() == error }
 
   query_hash = hash_of(query)
   agrees_with_a_total = outcome is :page(_, good)
