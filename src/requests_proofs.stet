@@ -77,7 +77,6 @@ proof fn not_passed_over(
   }
 
   prove keeps_up(requests, chosen[higher], chosen[lower])
-  asked_for_results(requests, ranked[j])
 }
 
 proof fn affordable_is_asked(
@@ -133,9 +132,4 @@ proof fn place_among_candidates(ranked: [Prospect], budget: Int, is_picky: Bool,
 
   spec place = candidates(ranked[..at], budget, is_picky).size
   claim candidates(ranked, budget, is_picky).get(place) == ranked[at]
-}
-
-proof fn asked_for_results(requests: [Request], prospect: Prospect) {
-  claim results_from(requests, prospect) >= 0
-  claim is_asked(requests, prospect) == (results_from(requests, prospect) > 0)
 }

@@ -197,7 +197,6 @@ proof fn place_is_passed_on(
   claim respects_order(bids + [next], results + [count])
   claim serves_the_favored(bids + [next], budget, results + [count], favored)
 
-  prove total_cost(bids + [next], results + [count]) == budget - left
   prove spent_on_the_rest(bids + [next], results + [count], favored)
     == spent_on_the_rest(bids, results, favored)
       + if bids.size < favored { 0 } else { next.terms.charge(count) }
