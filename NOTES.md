@@ -59,7 +59,7 @@
 - The budget follows the answers that a source holds, and not those that it buys. A budget of 100 buys
   one result each from two sources that hold 600 and charge 50 a result, though it would buy 100 from
   one that holds 1,000 and charges 100 a query.
-- Then, while fewer than `max_sources` are asked, the places that are left go down the ranking, to the
+- Once the budget is divided, any places of `max_sources` that are unused go down the ranking, to the
   sources that would have been considered but for `max_sources`. Each is asked for as many results as
   it could use and what's left can buy, or is skipped if that's none. Requests are in order of rank.
 - A sampled source isn't asked for more than its expected answers, or with no hits, for more than one
