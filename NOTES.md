@@ -1,11 +1,7 @@
 # Notes
 
 ## Open questions
-- **Should a total's overstatement outlast pages once it's no longer among the last five?** It doesn't,
-  since the ticket only protects a remembered one. So pages can still clear a sample that totals
-  condemned for six queries or more. After totals of 100 for six that each forecast 500,000, a full page
-  for the first counts as right and pushes out the second's error, and so on. Three such pages clear it.
-  Stopping that would mean remembering more totals, or not counting such pages as right.
+None.
 
 ## Rules that must always hold
 1. A plan never costs me more than my budget.
@@ -19,7 +15,7 @@
 9. While a plan has a place free, no source that would have been considered but for `max_sources` goes
    unasked if what's left of my budget could buy a result from it.
 10. A page that shows no more than a total did for the same query never clears that total's
-    overstatement, while the source's samples and size are unchanged.
+    overstatement, while it's still among the last five and the source's samples and size are unchanged.
 
 ## Other rules
 ### Words
@@ -75,8 +71,9 @@
 - A sample is misleading if it was wrong in the same direction for 3 of the last 5 different queries
   that could have shown that error. A query that's reported again replaces its earlier report.
   A query of one word is the same query with either matching.
-- But a page leaves a remembered overstatement that came from a total as it is, along with its age. The
-  exception is a page whose good answers, taken as a total, would be no overstatement.
+- But a page leaves an overstatement that came from a total as it is, along with its age, while it's
+  still among those last five. After that, a page for its query counts as usual. So does a page whose
+  good answers, taken as a total, would be no overstatement.
 - A misleading sample is reported, and isn't demoted. It keeps its effect until the caller replaces it.
 - A sample can be misleading when only the size was wrong. A good one whose size is `:at_least` can be
   listed as understating, and stating the true size doesn't clear it.
