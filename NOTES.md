@@ -1,7 +1,12 @@
 # Notes
 
 ## Open questions
-None.
+- **When misleading sources are sampled, does one with no stated size count as the largest?** It doesn't.
+  It goes by its estimate, as "larger" does in the ranking, since its size isn't `:unknown`. But that
+  estimate comes from the samples that are about to be forgotten.
+- **Should a stated size that's below the documents seen still cap a misleading source's new sample?** It
+  does, as the ticket's price says. With 30 stated and 100 seen, I'm told to forget the 100 and draw 30.
+  Its size still counts as 100 when the sources are put in order, which keeps rule 5.
 
 ## Rules that must always hold
 1. A plan never costs me more than my budget.
@@ -16,6 +21,9 @@ None.
    unasked if what's left of my budget could buy a result from it.
 10. A page that shows no more than a total did for the same query never clears that total's
     overstatement, while it's still among the last five and the source's samples and size are unchanged.
+11. A sampling plan never costs more than its budget, and never includes an unavailable source.
+12. An available, unsampled source never waits if what's left, plus all that's spent on sources that
+    already have samples, could pay for what it needs.
 
 ## Other rules
 ### Words
@@ -80,6 +88,27 @@ None.
 - Later reports can clear a sample, and so does `forget_samples`. Adding a sample doesn't.
 - A report on an unsampled source has no effect.
 - A catalog keeps a hash of each reported query, and not its text.
+
+### Planning samples
+- A sample has the sample size's documents, or the source's stated size if that's smaller, but at least
+  1. It costs a result for each document, and a query for each `max_results` documents or part of that.
+- An available source has the first of these reasons that fits, or else needs nothing.
+  - *Unknown:* it has no sampled documents.
+  - *Misleading:* it's listed as misleading. But one that only understates, and fits *unsure*, is unsure.
+  - *Unsure:* it has no stated size, and fewer than ten repeats, counted as for the size estimate.
+  - *Thin:* its size is more than the documents seen.
+- Spending goes in four steps. In the first three, a source that what's left can't pay for is skipped,
+  and waits. A thin source never waits.
+  1. Each unknown source gets one sample if its size is stated, and otherwise two or none. Larger sources
+     go first, and an unknown size is larger than any that can be stated.
+  2. Each misleading source, likewise.
+  3. Each unsure source gets one. Those that have had only one sample go first, and otherwise the
+     thinnest. An empty sample doesn't count as one.
+  4. One at a time, a sample goes to the thinnest unsure or thin source that what's left can pay for. A
+     source gets no more once its thinness is 1 or less, or it has ten in this plan, even if they're free.
+- Thinness is the source's present size, divided exactly by its documents seen plus those planned so far.
+- Every tie goes to the source that was added first. Budget that nobody can use is left unspent.
+- Entries are in the order first chosen, and waiting sources in the order skipped.
 
 ### Saving
 - Saved bytes have no checksum, so the caller's storage has to catch damage.
