@@ -10,6 +10,7 @@ import ./src/query as queries
 import ./src/ranking
 import ./src/requests
 import ./src/sample
+import ./src/sampling
 import ./src/sizing
 import ./src/source { Source }
 import ./src/terms as pricing
@@ -33,6 +34,11 @@ pub type Request = requests.Request
 
 pub type Outcome = track_record.Outcome
 pub type Bias = track_record.Bias
+
+pub type SamplingPlan = sampling.SamplingPlan
+pub type SamplingEntry = sampling.SamplingEntry
+pub type SamplingReason = sampling.Reason
+pub type Waiting = sampling.Waiting
 
 pub data Misleading { source: Text, bias: Bias }
 
@@ -253,6 +259,15 @@ pub fn Catalog.misleading(self) -> List<Misleading> {
     source: name,
     bias: try source.track_record.bias(),
   })
+}
+
+// Says which sources to sample next, within the budget. Draw and add those samples, and ask again.
+pub fn Catalog.plan_sampling(
+  self,
+  budget: Count,
+  sample_size: PositiveCount = 100,
+) -> SamplingPlan {
+  sampling.plan(@sources, budget, sample_size)
 }
 
 fn Catalog.rank(self, query: Query) -> List<Prospect> {

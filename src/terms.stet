@@ -23,6 +23,12 @@ pub fn Terms.cost(self, results: Count) -> i128 {
   }
 }
 
+// A sample may take several queries, since each returns no more than `max_results` documents.
+internal fn Terms.sample_cost(self, documents: PositiveCount) -> i128 {
+  queries = documents.ceil_div(@max_results)
+  i128(@cost_per_query) * i128(queries) + i128(@cost_per_result) * i128(documents)
+}
+
 // What the claims mean by the cost of a request.
 pub spec fn Terms.charge(self, results: Int) -> Int {
   if results > 0 { @cost_per_query + results * @cost_per_result } else { 0 }

@@ -1,0 +1,102 @@
+// Decides which archives to sample next, and how many samples each of them gets from a budget.
+
+import ./sizing { Count }
+import ./source { Source }
+import ./terms { PositiveCount }
+
+// Why a source needs sampling.
+pub type Reason =
+  // It has no sampled documents.
+  | unknown
+
+// Draw `samples` separate samples of `documents_each` documents. `cost` is for all of them.
+pub data SamplingEntry {
+  source: Text,
+  reason: Reason,
+  samples: PositiveCount,
+  documents_each: PositiveCount,
+  cost: Count,
+}
+
+pub data Waiting { source: Text, reason: Reason }
+
+pub data SamplingPlan {
+  // The sources to sample, in the order that they were first chosen.
+  entries: List<SamplingEntry>,
+  // The total cost of the entries.
+  cost: Count,
+  // The sources that the budget couldn't pay for, in the order that they were skipped.
+  waiting: List<Waiting>,
+}
+
+// What planning has to know about a source that needs sampling.
+data Need {
+  source: Text,
+  reason: Reason,
+  size: Count?,
+  // It gets this many samples before anyone gets more, or else it waits.
+  first_samples: Count,
+  documents_each: PositiveCount,
+  // The cost of one sample, which may be more than any budget.
+  price: i128,
+}
+
+pub fn plan(sources: Map<Text, Source>, budget: Count, sample_size: PositiveCount) -> SamplingPlan {
+  var needs = sources.filter_map((name, source) => need_of(name, source, sample_size))
+  needs.sort_with(is_chosen_before)
+
+  var entries = List<SamplingEntry>(), waiting = List<Waiting>()
+  for at, samples in allot(needs, budget) {
+    Need { source, reason, documents_each, price, .. } = needs[at]
+    if samples > 0 {
+      cost = Int(price * samples)
+      entries.push(SamplingEntry { source, reason, samples, documents_each, cost })
+    } else {
+      waiting.push(Waiting { source, reason })
+    }
+  }
+
+  SamplingPlan { cost: entries.sum(entry => entry.cost), entries, waiting }
+}
+
+fn reason_to_sample(source: Source) -> Reason? {
+  if source.is_available and source.sample.size() == 0 { :unknown } else { none }
+}
+
+fn need_of(name: Str, source: Source, sample_size: PositiveCount) -> Need? {
+  reason = try reason_to_sample(source)
+  documents_each = max(min(source.stated_size else sample_size, sample_size), 1)
+  Need {
+    source: name,
+    reason,
+    size: source.size().documents(),
+    // Without a stated size, a single sample would make the archive look tiny.
+    first_samples: if source.stated_size is none { 2 } else { 1 },
+    documents_each,
+    price: source.terms.sample_cost(documents_each),
+  }
+}
+
+// The sort is stable, so a tie goes to the source that was added first.
+fn is_chosen_before(a: Need, b: Need) -> Bool { is_larger(a.size, b.size) }
+
+// An unknown size counts as the largest.
+fn is_larger(size: Count?, other: Count?) -> Bool {
+  other_documents = other else return false
+  documents = size else return true
+  documents > other_documents
+}
+
+// Returns how many samples each need gets.
+fn allot(needs: [Need], budget: Count) -> List<Count> {
+  var samples = List<Count>.filled(needs.size, 0), left = budget
+  for at, need in needs {
+    // This divides, since twice a price may not fit even in an i128.
+    if need.price <= left / need.first_samples {
+      samples[at] = need.first_samples
+      left -= Int(need.price * need.first_samples)
+    }
+  }
+
+  samples
+}
