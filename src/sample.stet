@@ -29,6 +29,9 @@ pub fn Sample.new() -> Sample {
 // The number of different documents.
 pub fn Sample.size(self) -> Size { @entries.size }
 
+// Whether just one draw has had any documents. A second would have made pairs with the first.
+pub fn Sample.is_one_draw(self) -> Bool { @entries.size > 0 and @overlaps.pairs == 0 }
+
 // Adds the documents from one independent draw.
 pub fn Sample.add(edit self, documents: [Document]) {
   claim @is_pool_of(old self, documents)

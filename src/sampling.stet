@@ -4,10 +4,16 @@ import ./sizing { Count }
 import ./source { Source }
 import ./terms { PositiveCount }
 
-// Why a source needs sampling.
+// Why a source needs sampling, with the most pressing first.
 pub type Reason =
   // It has no sampled documents.
   | unknown
+  // Searches have contradicted its samples. Forget those before adding the new ones.
+  | misleading
+  // It has no stated size, and too few repeats for a good estimate.
+  | unsure
+
+const repeats_to_be_sure = 10
 
 // Draw `samples` separate samples of `documents_each` documents. `cost` is for all of them.
 pub data SamplingEntry {
@@ -34,12 +40,17 @@ data Need {
   source: Text,
   reason: Reason,
   size: Count?,
+  seen: Size,
+  has_one_sample: Bool,
   // It gets this many samples before anyone gets more, or else it waits.
   first_samples: Count,
   documents_each: PositiveCount,
   // The cost of one sample, which may be more than any budget.
   price: i128,
 }
+
+// An archive's size divided by the documents that its samples cover, kept as an exact fraction.
+data Thinness { size: Count, covered: Count }
 
 pub fn plan(sources: Map<Text, Source>, budget: Count, sample_size: PositiveCount) -> SamplingPlan {
   var needs = sources.filter_map((name, source) => need_of(name, source, sample_size))
@@ -60,7 +71,16 @@ pub fn plan(sources: Map<Text, Source>, budget: Count, sample_size: PositiveCoun
 }
 
 fn reason_to_sample(source: Source) -> Reason? {
-  if source.is_available and source.sample.size() == 0 { :unknown } else { none }
+  if not source.is_available { return none }
+  if source.sample.size() == 0 { return :unknown }
+
+  is_unsure = source.stated_size is none and source.sample.overlaps.repeats < repeats_to_be_sure
+  match source.track_record.bias() {
+    some(:overstates | :both) => :misleading
+    // An estimate that's too low may be all that's wrong, and more samples would mend that.
+    some(:understates) => if is_unsure { :unsure } else { :misleading }
+    none => if is_unsure { :unsure } else { none }
+  }
 }
 
 fn need_of(name: Str, source: Source, sample_size: PositiveCount) -> Need? {
@@ -70,21 +90,41 @@ fn need_of(name: Str, source: Source, sample_size: PositiveCount) -> Need? {
     source: name,
     reason,
     size: source.size().documents(),
-    // Without a stated size, a single sample would make the archive look tiny.
-    first_samples: if source.stated_size is none { 2 } else { 1 },
+    seen: source.sample.size(),
+    has_one_sample: source.sample.is_one_draw(),
+    first_samples: match reason {
+      // Without a stated size, a single sample would make the archive look tiny.
+      :unknown | :misleading => if source.stated_size is none { 2 } else { 1 }
+      :unsure => 1
+    },
     documents_each,
     price: source.terms.sample_cost(documents_each),
   }
 }
 
 // The sort is stable, so a tie goes to the source that was added first.
-fn is_chosen_before(a: Need, b: Need) -> Bool { is_larger(a.size, b.size) }
+fn is_chosen_before(a: Need, b: Need) -> Bool {
+  if a.reason != b.reason { return Int(a.reason) < Int(b.reason) }
+  match a.reason {
+    :unknown | :misleading => is_larger(a.size, b.size)
+    :unsure if a.has_one_sample != b.has_one_sample => a.has_one_sample
+    :unsure => a.thinness().exceeds(b.thinness())
+  }
+}
 
 // An unknown size counts as the largest.
 fn is_larger(size: Count?, other: Count?) -> Bool {
   other_documents = other else return false
   documents = size else return true
   documents > other_documents
+}
+
+fn Need.thinness(self) -> Thinness {
+  Thinness { size: @size else panic("a sampled source has a size"), covered: @seen }
+}
+
+fn Thinness.exceeds(self, other: Thinness) -> Bool {
+  i128(@size) * i128(other.covered) > i128(other.size) * i128(@covered)
 }
 
 // Returns how many samples each need gets.

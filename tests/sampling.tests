@@ -1,6 +1,6 @@
 // Which sources a sampling plan chooses, in what order, and at what cost.
 
-import scout { Catalog, SamplingEntry, SamplingPlan, Terms }
+import scout { Catalog, Document, Query, SamplingEntry, SamplingPlan, Terms }
 
 // A sample of 100 costs 120.
 const usual = Terms { cost_per_query: 10, cost_per_result: 1, max_results: 50 }
@@ -9,6 +9,30 @@ const largest = Int.max_value()
 fn Catalog.add(edit self, name: Str, size: Int?, terms: Terms = usual) {
   @add_source(name, terms)
   @set_size(name, size)
+}
+
+// Adds a sample of the ids `first` up to `end`. Half of them have "ash", "elm" and "oak".
+fn Catalog.draw(edit self, name: Str, first: Int, end: Int) {
+  @add_sample(name, List.filled_by(end - first, at => Document {
+    id: "{first + at}",
+    text: if (first + at) % 2 == 0 { "ash elm oak" } else { "harvest" },
+  }))
+}
+
+// Adds a source with no stated size, and two samples of 100 that have `repeats` in common.
+fn Catalog.add_estimated(edit self, name: Str, repeats: Int) {
+  @add(name, none)
+  @draw(name, 0, 100)
+  @draw(name, 100 - repeats, 200 - repeats)
+}
+
+fn Catalog.add_sampled(edit self, name: Str, size: Int?, seen: Int = 100, terms: Terms = usual) {
+  @add(name, size, terms)
+  @draw(name, 0, seen)
+}
+
+fn Catalog.see(edit self, name: Str, queries: Str, total: Int) {
+  for text in queries.words() { @report(name, Query(text), :total(total)) }
 }
 
 // A line for each entry, one for the total, and one for each source that waits.
@@ -95,4 +119,62 @@ test "an empty archive stays unknown, and keeps being offered" {
   catalog.add("a", 0)
   catalog.add_sample("a", [])
   expect catalog.lines(1000) == ["a unknown: 1 of 1 for 11", "total 11"]
+}
+
+test "a misleading source is sampled afresh, after the unknown ones" {
+  var catalog = Catalog()
+  catalog.add_sampled("m", 1_000_000)
+  catalog.see("m", "ash elm oak", total: 100)
+  catalog.add("u", 1000)
+  unknown = "u unknown: 1 of 100 for 120"
+  expect catalog.lines(1000) == [unknown, "m misleading: 1 of 100 for 120", "total 240"]
+  expect catalog.lines(120) == [unknown, "total 120", "m misleading: waits"]
+
+  catalog.set_size("m", none)
+  expect catalog.lines(1000) == [unknown, "m misleading: 2 of 100 for 240", "total 360"]
+  expect catalog.lines(359) == [unknown, "total 120", "m misleading: waits"]
+}
+
+test "misleading sources go by their present sizes, whether stated or estimated" {
+  var catalog = Catalog()
+  catalog.add_sampled("outgrown", 30, seen: 2000)
+  catalog.add_estimated("about_1000", repeats: 9)
+  catalog.add_estimated("at_least_10000", repeats: 0)
+  catalog.add_sampled("stated", 5000)
+  for name in catalog.source_names() { catalog.see(name, "ash elm oak", total: 0) }
+  expect catalog.lines(1000) == [
+    "at_least_10000 misleading: 2 of 100 for 240",
+    "stated misleading: 1 of 100 for 120",
+    "outgrown misleading: 1 of 30 for 40",
+    "about_1000 misleading: 2 of 100 for 240",
+    "total 640",
+  ]
+}
+
+test "a source that understates is only unsure if it has few repeats, and doesn't also overstate" {
+  var catalog = Catalog()
+  for (name, repeats) in [("few", 9), ("enough", 10), ("both", 9)] {
+    catalog.add_estimated(name, repeats)
+    catalog.see(name, "fir yew box", total: 50_000)
+  }
+
+  catalog.see("both", "ash elm oak", total: 0)
+  expect catalog.lines(0)
+    == ["total 0", "both misleading: waits", "enough misleading: waits", "few unsure: waits"]
+}
+
+test "unsure sources that have had one sample go first, and then the thinnest" {
+  var catalog = Catalog()
+  catalog.add_estimated("nine", repeats: 9)
+  catalog.add_estimated("two", repeats: 2)
+  catalog.add_sampled("once", none, seen: 5)
+  catalog.add_sample("once", [])
+  catalog.add_sampled("also_once", none)
+  expect catalog.lines(360) == [
+    "once unsure: 1 of 100 for 120",
+    "also_once unsure: 1 of 100 for 120",
+    "two unsure: 1 of 100 for 120",
+    "total 360",
+    "nine unsure: waits",
+  ]
 }
