@@ -12,8 +12,13 @@ pub type Reason =
   | misleading
   // It has no stated size, and too few repeats for a good estimate.
   | unsure
+  // It has more documents than have been seen.
+  | thin
 
 const repeats_to_be_sure = 10
+
+// No source gets more than this in one plan, even if they're free.
+const most_samples = 10
 
 // Draw `samples` separate samples of `documents_each` documents. `cost` is for all of them.
 pub data SamplingEntry {
@@ -38,11 +43,13 @@ pub data SamplingPlan {
 // What planning has to know about a source that needs sampling.
 data Need {
   source: Text,
+  // This is lower for a source that was added earlier.
+  position: Size,
   reason: Reason,
   size: Count?,
   seen: Size,
   has_one_sample: Bool,
-  // It gets this many samples before anyone gets more, or else it waits.
+  // It gets this many samples before anyone gets more, or else it waits. A thin source has none.
   first_samples: Count,
   documents_each: PositiveCount,
   // The cost of one sample, which may be more than any budget.
@@ -52,8 +59,15 @@ data Need {
 // An archive's size divided by the documents that its samples cover, kept as an exact fraction.
 data Thinness { size: Count, covered: Count }
 
+// A need's place in the queue for one more sample.
+data Turn { at: Size, position: Size, thinness: Thinness }
+
 pub fn plan(sources: Map<Text, Source>, budget: Count, sample_size: PositiveCount) -> SamplingPlan {
-  var needs = sources.filter_map((name, source) => need_of(name, source, sample_size))
+  var needs = List<Need>()
+  for name, source in sources {
+    if need_of(name, source, needs.size, sample_size) is some(need) { needs.push(need) }
+  }
+
   needs.sort_with(is_chosen_before)
 
   var entries = List<SamplingEntry>(), waiting = List<Waiting>()
@@ -62,7 +76,7 @@ pub fn plan(sources: Map<Text, Source>, budget: Count, sample_size: PositiveCoun
     if samples > 0 {
       cost = Int(price * samples)
       entries.push(SamplingEntry { source, reason, samples, documents_each, cost })
-    } else {
+    } else if reason != :thin {
       waiting.push(Waiting { source, reason })
     }
   }
@@ -75,19 +89,21 @@ fn reason_to_sample(source: Source) -> Reason? {
   if source.sample.size() == 0 { return :unknown }
 
   is_unsure = source.stated_size is none and source.sample.overlaps.repeats < repeats_to_be_sure
+  is_thin = source.size().documents() is some(size) and size > source.sample.size()
   match source.track_record.bias() {
     some(:overstates | :both) => :misleading
     // An estimate that's too low may be all that's wrong, and more samples would mend that.
     some(:understates) => if is_unsure { :unsure } else { :misleading }
-    none => if is_unsure { :unsure } else { none }
+    none => if is_unsure { :unsure } else if is_thin { :thin } else { none }
   }
 }
 
-fn need_of(name: Str, source: Source, sample_size: PositiveCount) -> Need? {
+fn need_of(name: Str, source: Source, position: Size, sample_size: PositiveCount) -> Need? {
   reason = try reason_to_sample(source)
   documents_each = max(min(source.stated_size else sample_size, sample_size), 1)
   Need {
     source: name,
+    position,
     reason,
     size: source.size().documents(),
     seen: source.sample.size(),
@@ -96,19 +112,21 @@ fn need_of(name: Str, source: Source, sample_size: PositiveCount) -> Need? {
       // Without a stated size, a single sample would make the archive look tiny.
       :unknown | :misleading => if source.stated_size is none { 2 } else { 1 }
       :unsure => 1
+      :thin => 0
     },
     documents_each,
     price: source.terms.sample_cost(documents_each),
   }
 }
 
-// The sort is stable, so a tie goes to the source that was added first.
+// The order in which sources are first chosen, or skipped. The sort is stable, so a tie goes to the
+// source that was added first.
 fn is_chosen_before(a: Need, b: Need) -> Bool {
   if a.reason != b.reason { return Int(a.reason) < Int(b.reason) }
   match a.reason {
     :unknown | :misleading => is_larger(a.size, b.size)
     :unsure if a.has_one_sample != b.has_one_sample => a.has_one_sample
-    :unsure => a.thinness().exceeds(b.thinness())
+    :unsure | :thin => a.thinness().exceeds(b.thinness())
   }
 }
 
@@ -132,11 +150,43 @@ fn allot(needs: [Need], budget: Count) -> List<Count> {
   var samples = List<Count>.filled(needs.size, 0), left = budget
   for at, need in needs {
     // This divides, since twice a price may not fit even in an i128.
-    if need.price <= left / need.first_samples {
+    if need.first_samples > 0 and need.price <= left / need.first_samples {
       samples[at] = need.first_samples
       left -= Int(need.price * need.first_samples)
     }
   }
 
+  top_up(needs, edit samples, left)
   samples
+}
+
+// One at a time, a sample goes to the thinnest source that could use it and that can be paid for.
+fn top_up(needs: [Need], edit samples: List<Count>, budget: Count) {
+  var left = budget, queue = Heap<Turn>()
+  for at, need in needs {
+    if next_turn(at, need, samples[at]) is some(turn) { queue.push(turn, goes_before) }
+  }
+
+  while queue.pop(goes_before) is some(turn) {
+    need = needs[turn.at]
+
+    // What's left only shrinks, so a source that can't be paid for now leaves the queue.
+    if need.price > left { continue }
+    left -= Int(need.price)
+    samples[turn.at] += 1
+    if next_turn(turn.at, need, samples[turn.at]) is some(next) { queue.push(next, goes_before) }
+  }
+}
+
+// Returns none if the source could use no more than the `samples` that it has in this plan.
+fn next_turn(at: Size, need: Need, samples: Count) -> Turn? {
+  if need.reason is :unknown | :misleading or samples >= most_samples { return none }
+  size = need.thinness().size
+  covered = i128(need.seen) + i128(need.documents_each) * samples
+  if covered >= size { return none }
+  Turn { at, position: need.position, thinness: Thinness { size, covered: Int(covered) } }
+}
+
+fn goes_before(a: Turn, b: Turn) -> Bool {
+  a.thinness.exceeds(b.thinness) or (not b.thinness.exceeds(a.thinness) and a.position < b.position)
 }

@@ -1,9 +1,11 @@
 // Which sources a sampling plan chooses, in what order, and at what cost.
 
+import bytes
 import scout { Catalog, Document, Query, SamplingEntry, SamplingPlan, Terms }
 
 // A sample of 100 costs 120.
 const usual = Terms { cost_per_query: 10, cost_per_result: 1, max_results: 50 }
+const free = Terms { cost_per_query: 0 }
 const largest = Int.max_value()
 
 fn Catalog.add(edit self, name: Str, size: Int?, terms: Terms = usual) {
@@ -177,4 +179,93 @@ test "unsure sources that have had one sample go first, and then the thinnest" {
     "total 360",
     "nine unsure: waits",
   ]
+}
+
+test "spare budget goes to the thinnest source, for up to ten samples" {
+  var catalog = Catalog()
+  for (name, size) in [("a", 10_000), ("b", 3000), ("c", 100)] { catalog.add_sampled(name, size) }
+  expect catalog.lines(600) == ["a thin: 4 of 100 for 480", "b thin: 1 of 100 for 120", "total 600"]
+  expect catalog.lines(5000)
+    == ["a thin: 10 of 100 for 1200", "b thin: 10 of 100 for 1200", "total 2400"]
+}
+
+test "a free source is only sampled until the plan covers its size" {
+  var catalog = Catalog()
+  catalog.add_sampled("a", 250, terms: free)
+  catalog.add_sampled("b", 150, seen: 199, terms: free)
+  expect catalog.lines(0) == ["a thin: 2 of 100 for 0", "total 0"]
+}
+
+test "unsure sources get one sample each, and then compete with the thin ones" {
+  var catalog = Catalog()
+  catalog.add_sampled("t", 1_000_000)
+  catalog.add_estimated("r", repeats: 10)
+  catalog.add_estimated("q", repeats: 9)
+  catalog.add_sampled("p", none)
+  if each(false, true) {
+    catalog = bytes.try_decode<Catalog>(bytes.encode(catalog)) else panic("it was just saved")
+  }
+
+  p = "p unsure: 1 of 100 for 120"
+  expect catalog.lines(120) == [p, "total 120", "q unsure: waits"]
+  expect catalog.lines(480)
+    == [p, "q unsure: 1 of 100 for 120", "t thin: 2 of 100 for 240", "total 480"]
+  expect catalog.lines(5000) == [
+    p,
+    "q unsure: 9 of 100 for 1080",
+    "t thin: 10 of 100 for 1200",
+    "r thin: 8 of 100 for 960",
+    "total 3360",
+  ]
+}
+
+test "a source that understates keeps its samples until its size is stated" {
+  var catalog = Catalog()
+  catalog.add_estimated("a", repeats: 0)
+  catalog.see("a", "fir yew box", total: 50_000)
+  expect catalog.misleading().first()?.bias == :understates
+  expect catalog.lines(360) == ["a unsure: 3 of 100 for 360", "total 360"]
+
+  catalog.set_size("a", 1_000_000)
+  expect catalog.lines(360) == ["a misleading: 1 of 100 for 120", "total 120"]
+}
+
+test "a thin source that's too costly is passed over and doesn't wait, and planning changes nothing" {
+  var catalog = Catalog()
+  catalog.add_sampled("z", 1_000_000, terms: Terms { ..usual, cost_per_query: 500 })
+  for name in ["x", "y"] { catalog.add_sampled(name, 1000) }
+  saved = bytes.encode(catalog)
+  for _ in 0..2 {
+    expect catalog.lines(400)
+      == ["x thin: 2 of 100 for 240", "y thin: 1 of 100 for 120", "total 360"]
+  }
+
+  expect bytes.encode(catalog) == saved
+}
+
+test "a tie in thinness goes to the source that was added first, not the one chosen first" {
+  var catalog = Catalog()
+  catalog.add_sampled("a", 1000)
+  catalog.add_sampled("b", 2000)
+  expect catalog.lines(240) == ["b thin: 1 of 100 for 120", "a thin: 1 of 100 for 120", "total 240"]
+}
+
+test "thinness is compared exactly, even for the largest sizes and samples" {
+  var catalog = Catalog()
+  terms = Terms { cost_per_query: 1, max_results: largest }
+  catalog.add_sampled("a", largest - 1, terms: terms)
+  catalog.add_sampled("b", largest, terms: terms)
+  third = largest / 3
+  expect catalog.lines(3, sample_size: third)
+    == ["b thin: 2 of {third} for 2", "a thin: 1 of {third} for 1", "total 3"]
+  expect catalog.lines(largest, sample_size: largest)
+    == ["b thin: 1 of {largest} for 1", "a thin: 1 of {largest - 1} for 1", "total 2"]
+}
+
+test "a stated size that's too low stops further sampling until it's corrected" {
+  var catalog = Catalog()
+  catalog.add_sampled("a", 100)
+  expect catalog.lines(120) == ["total 0"]
+  catalog.set_size("a", 5000)
+  expect catalog.lines(120) == ["a thin: 1 of 100 for 120", "total 120"]
 }

@@ -20,6 +20,14 @@ test "a catalog that the first version saved still means the same" {
   expect catalog.misleading().is_empty()
 }
 
+test "a catalog that the first version saved can plan its sampling" {
+  var catalog = bytes.try_decode<Catalog>(saved) else panic("it should load")
+  catalog.set_available("attic", true)
+  plan = catalog.plan_sampling(1000)
+  expect plan.entries.map(each => "{each.source} {each.reason.name} {each.samples}")
+    == ["attic unknown 1", "state misleading 2"]
+}
+
 // This was saved before errors were marked as coming from totals. Every document in the sample of
 // "state" is a hit for "ash", "elm" and "oak", and each had a total of 100 out of a million.
 const unmarked_totals: [u8] = embed "unmarked_totals.catalog"
@@ -49,6 +57,7 @@ test "with any one bit flipped, a catalog is refused or still works" {
 
     plan = catalog.plan(Query("drought"), 100)
     expect plan.ranking.all(prospect => prospect.forecast is :estimated(found) and found.hits == 1)
+    expect catalog.plan_sampling(1000).cost <= 1000
   }
 
   expect loaded > 0
