@@ -4,6 +4,7 @@ import bytes
 import scout { Catalog, Document, Matching, Misleading, Outcome, Query, Terms }
 import ./plain_catalog { Archive }
 import ./plain_judge
+import ./plain_sampling
 
 // With so few names, ids and words, calls often meet. "attic" isn't in the catalog at first.
 type Name = parish | state | museum | attic
@@ -84,7 +85,7 @@ fn call_model(edit archives: List<Archive>, name: Str, call: Call) -> Bool {
   true
 }
 
-data Question { search: Search, budget: Some, max_sources: Few? }
+data Question { search: Search, budget: Some, max_sources: Few?, extra_documents: Few }
 
 fn expect_same(catalog: Catalog, archives: [Archive], question: Question) {
   expect catalog.source_names() == archives.map(archive => archive.name)
@@ -94,7 +95,7 @@ fn expect_same(catalog: Catalog, archives: [Archive], question: Question) {
     bias: try plain_judge.bias(archive.reports),
   })
 
-  Question { search, budget, max_sources } = question
+  Question { search, budget, max_sources, extra_documents } = question
   query = search.query()
   plan = catalog.plan(query, budget, max_sources)
   ranked = plain_catalog.ranking(archives, query)
@@ -106,6 +107,10 @@ fn expect_same(catalog: Catalog, archives: [Archive], question: Question) {
     )
   expect plan.requests == plain_catalog.requests(ranked, query, budget, max_sources)
   expect plan.misleading == catalog.misleading()
+
+  sample_size = 1 + extra_documents
+  expect catalog.plan_sampling(budget, sample_size)
+    == plain_sampling.plan(archives, budget, sample_size)
 }
 
 // Drawn calls seldom make a sample misleading, so each series starts with one that is.

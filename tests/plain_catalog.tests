@@ -26,13 +26,20 @@ fn pooled(draws: [List<Document>]) -> Map<Text, Text> {
 }
 
 pub fn Archive.size(self) -> ArchiveSize {
-  seen = pooled(@draws).size
+  seen = @seen()
   if @stated_size is some(size) {
     return if size < seen { :at_least(seen) } else { :stated(size) }
   }
 
   if seen == 0 { return :unknown }
 
+  (pairs, repeats) = @pairs_and_repeats()
+  if repeats == 0 { :at_least(max(pairs, seen)) } else { :about(max(pairs / (repeats + 1), seen)) }
+}
+
+pub fn Archive.seen(self) -> Int { pooled(@draws).size }
+
+pub fn Archive.pairs_and_repeats(self) -> (Int, Int) {
   var pairs = 0, repeats = 0
   for at in 0..@draws.size {
     earlier = pooled(@draws[..at])
@@ -42,10 +49,10 @@ pub fn Archive.size(self) -> ArchiveSize {
     }
   }
 
-  if repeats == 0 { :at_least(max(pairs, seen)) } else { :about(max(pairs / (repeats + 1), seen)) }
+  (pairs, repeats)
 }
 
-fn Archive.documents(self) -> Int {
+pub fn Archive.documents(self) -> Int {
   match @size() {
     :unknown => Int.max_value()
     :stated(count) | :about(count) | :at_least(count) => count
