@@ -267,6 +267,24 @@ pub fn Catalog.plan_sampling(
   budget: Count,
   sample_size: PositiveCount = 100,
 ) -> SamplingPlan {
+  claim never panics
+  claim terminates
+  claim result.cost == result.entries.sum(entry => entry.cost) <= budget
+
+  // Only available sources are included, each for its true reason and at its own prices.
+  claim every entry in result.entries {
+    @sources.get(entry.source) is some(source)
+      and source.is_available
+      and sampling.is_right_for(entry, source, sample_size)
+  }
+
+  claim every each in result.waiting {
+    @sources.get(each.source) is some(source)
+      and source.is_available
+      and sampling.reason_for(source) == each.reason
+      and each.reason != :thin
+  }
+
   sampling.plan(@sources, budget, sample_size)
 }
 

@@ -1,8 +1,10 @@
 // Decides which archives to sample next, and how many samples each of them gets from a budget.
 
+part sampling_proofs, sampling_rules
+
 import ./sizing { Count }
 import ./source { Source }
-import ./terms { PositiveCount }
+import ./terms { PositiveCount, Terms }
 
 // Why a source needs sampling, with the most pressing first.
 pub type Reason =
@@ -54,7 +56,7 @@ data Need {
   documents_each: PositiveCount,
   // The cost of one sample, which may be more than any budget.
   price: i128,
-}
+} where price >= 0 and (reason == :unknown or size is not none)
 
 // An archive's size divided by the documents that its samples cover, kept as an exact fraction.
 data Thinness { size: Count, covered: Count }
@@ -63,15 +65,58 @@ data Thinness { size: Count, covered: Count }
 data Turn { at: Size, position: Size, thinness: Thinness }
 
 pub fn plan(sources: Map<Text, Source>, budget: Count, sample_size: PositiveCount) -> SamplingPlan {
+  claim result.cost == result.entries.sum(entry => entry.cost) <= budget
+  claim every entry in result.entries {
+    sources.get(entry.source) is some(source) and is_right_for(entry, source, sample_size)
+  }
+
+  claim every each in result.waiting {
+    sources.get(each.source) is some(source)
+      and reason_for(source) == each.reason
+      and each.reason != :thin
+  }
+
+  needs = needs_in_order(sources, sample_size)
+  write_out(needs, allot(needs, budget))
+}
+
+fn needs_in_order(sources: Map<Text, Source>, sample_size: PositiveCount) -> List<Need> {
+  claim every need in result {
+    sources.get(need.source) is some(source) and need.describes(source, sample_size)
+  }
+
   var needs = List<Need>()
   for name, source in sources {
     if need_of(name, source, needs.size, sample_size) is some(need) { needs.push(need) }
   }
 
   needs.sort_with(is_chosen_before)
+  needs
+}
+
+fn write_out(needs: [Need], allotted: [Count]) -> SamplingPlan {
+  proved require allotted.size == needs.size and total_cost(needs, allotted) <= Int.max_value()
+
+  claim result.cost == result.entries.sum(entry => entry.cost) == total_cost(needs, allotted)
+  claim every entry in result.entries {
+    any at in 0..needs.size { needs[at].is_met_by(entry, allotted[at]) }
+  }
+
+  claim every each in result.waiting {
+    any at in 0..needs.size { needs[at].waits_as(each, allotted[at]) }
+  }
 
   var entries = List<SamplingEntry>(), waiting = List<Waiting>()
-  for at, samples in allot(needs, budget) {
+  for at, samples in allotted {
+    invariant entries.sum(entry => entry.cost) == total_cost(needs, allotted[..at])
+    invariant every entry in entries {
+      any i in 0..at { needs[i].is_met_by(entry, allotted[i]) }
+    }
+
+    invariant every each in waiting {
+      any i in 0..at { needs[i].waits_as(each, allotted[i]) }
+    }
+
     Need { source, reason, documents_each, price, .. } = needs[at]
     if samples > 0 {
       cost = Int(price * samples)
@@ -85,6 +130,8 @@ pub fn plan(sources: Map<Text, Source>, budget: Count, sample_size: PositiveCoun
 }
 
 fn reason_to_sample(source: Source) -> Reason? {
+  claim result == reason_for(source)
+
   if not source.is_available { return none }
   if source.sample.size() == 0 { return :unknown }
 
@@ -99,6 +146,9 @@ fn reason_to_sample(source: Source) -> Reason? {
 }
 
 fn need_of(name: Str, source: Source, position: Size, sample_size: PositiveCount) -> Need? {
+  claim (result is none) == (reason_for(source) is none)
+  claim if result is some(need) { need.source == name and need.describes(source, sample_size) }
+
   reason = try reason_to_sample(source)
   documents_each = max(min(source.stated_size else sample_size, sample_size), 1)
   Need {
@@ -147,10 +197,20 @@ fn Thinness.exceeds(self, other: Thinness) -> Bool {
 
 // Returns how many samples each need gets.
 fn allot(needs: [Need], budget: Count) -> List<Count> {
+  proved require every need in needs { need.first_samples <= 2 }
+
+  claim result.size == needs.size and total_cost(needs, result) <= budget
+  claim every at, need in needs { need.may_get(result[at]) }
+
   var samples = List<Count>.filled(needs.size, 0), left = budget
   for at, need in needs {
+    invariant total_cost(needs, samples) + left == budget
+    invariant every i in at..needs.size { samples[i] == 0 }
+    invariant every i, each in needs { each.may_get(samples[i]) }
+
     // This divides, since twice a price may not fit even in an i128.
     if need.first_samples > 0 and need.price <= left / need.first_samples {
+      proof cost_of_change(needs, samples, at, need.first_samples)
       samples[at] = need.first_samples
       left -= Int(need.price * need.first_samples)
     }
@@ -162,24 +222,54 @@ fn allot(needs: [Need], budget: Count) -> List<Count> {
 
 // One at a time, a sample goes to the thinnest source that could use it and that can be paid for.
 fn top_up(needs: [Need], edit samples: List<Count>, budget: Count) {
+  proved require samples.size == needs.size
+  proved require every at, need in needs { need.may_get(samples[at]) }
+
+  claim terminates
+  claim samples.size == needs.size
+  claim total_cost(needs, samples) <= total_cost(needs, old samples) + budget
+  claim every at, need in needs { need.may_get(samples[at]) }
+
   var left = budget, queue = Heap<Turn>()
   for at, need in needs {
+    invariant is_up_to_date(queue.items(), needs, samples)
+    invariant every turn in queue.items() { turn.at < at }
+
     if next_turn(at, need, samples[at]) is some(turn) { queue.push(turn, goes_before) }
   }
 
+  spec var turns = queue.items()
   while queue.pop(goes_before) is some(turn) {
+    decreases samples.sum(count => 10 - count) + queue.size
+    invariant samples.size == needs.size
+    invariant total_cost(needs, samples) + left == total_cost(needs, old samples) + budget
+    invariant every at, each in needs { each.may_get(samples[at]) }
+    invariant turns == queue.items() and is_up_to_date(queue.items(), needs, samples)
+
+    proof turn_is_taken(turns, turn, queue.items(), needs, samples)
     need = needs[turn.at]
 
     // What's left only shrinks, so a source that can't be paid for now leaves the queue.
-    if need.price > left { continue }
-    left -= Int(need.price)
-    samples[turn.at] += 1
-    if next_turn(turn.at, need, samples[turn.at]) is some(next) { queue.push(next, goes_before) }
+    if need.price <= left {
+      proof cost_of_change(needs, samples, turn.at, samples[turn.at] + 1)
+      left -= Int(need.price)
+      samples[turn.at] += 1
+      if next_turn(turn.at, need, samples[turn.at]) is some(next) {
+        spec others = queue.items()
+        queue.push(next, goes_before)
+        proof turn_is_added(others, next, queue.items(), needs, samples)
+      }
+    }
+
+    spec turns = queue.items()
   }
 }
 
 // Returns none if the source could use no more than the `samples` that it has in this plan.
 fn next_turn(at: Size, need: Need, samples: Count) -> Turn? {
+  claim (result is not none) == need.could_use_more(samples)
+  claim if result is some(turn) { turn.at == at }
+
   if need.reason is :unknown | :misleading or samples >= most_samples { return none }
   size = need.thinness().size
   covered = i128(need.seen) + i128(need.documents_each) * samples

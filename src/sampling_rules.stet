@@ -1,0 +1,54 @@
+// What the claims on a sampling plan mean. These have their own numbers and arithmetic, so that a
+// slip in the code would break them. Nothing here runs.
+
+part of sampling
+
+// The first reason that fits, or none if the source needs nothing.
+pub spec fn reason_for(source: Source) -> Reason? {
+  fits_unsure = source.stated_size is none and source.sample.overlaps.repeats < 10
+  is_excused = fits_unsure and source.track_record.supports(:understates)
+  if not source.is_available { return none }
+  if source.sample.size() == 0 { return :unknown }
+  if not source.track_record.supports(none) and not is_excused { return :misleading }
+  if fits_unsure { return :unsure }
+  if present_size(source) > source.sample.size() { :thin } else { none }
+}
+
+// The entry has the source's reason, a number of samples that the reason allows, and their price.
+pub spec fn is_right_for(entry: SamplingEntry, source: Source, sample_size: Int) -> Bool {
+  reason_for(source) == entry.reason
+    and entry.documents_each == documents_in_sample(source, sample_size)
+    and entry.cost == entry.samples * price_of_sample(source, sample_size)
+    and match entry.reason {
+      :unknown | :misleading => entry.samples == samples_needed(source)
+      :unsure => entry.samples == 1 or has_room(source, entry.samples - 1, sample_size)
+      :thin => has_room(source, entry.samples - 1, sample_size)
+    }
+}
+
+// What a source needs from one of the first three steps.
+spec fn samples_needed(source: Source) -> Int {
+  match reason_for(source) {
+    some(:unknown | :misleading) => if source.stated_size is none { 2 } else { 1 }
+    some(:unsure) => 1
+    some(:thin) | none => 0
+  }
+}
+
+// With `planned` samples, it has fewer than ten, and its thinness is still more than 1.
+spec fn has_room(source: Source, planned: Int, sample_size: Int) -> Bool {
+  covered = source.sample.size() + planned * documents_in_sample(source, sample_size)
+  planned < 10 and covered < present_size(source)
+}
+
+spec fn present_size(source: Source) -> Int { source.size().documents() else 0 }
+
+spec fn documents_in_sample(source: Source, sample_size: Int) -> Int {
+  if source.stated_size is some(size) and size < sample_size { max(size, 1) } else { sample_size }
+}
+
+spec fn price_of_sample(source: Source, sample_size: Int) -> Int {
+  documents = documents_in_sample(source, sample_size)
+  Terms { cost_per_query, cost_per_result, max_results } = source.terms
+  documents * cost_per_result + documents.ceil_div(max_results) * cost_per_query
+}
