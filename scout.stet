@@ -285,6 +285,9 @@ pub fn Catalog.plan_sampling(
       and each.reason != :thin
   }
 
+  claim sampling.accounts_for_everyone(result, @sources)
+  claim sampling.puts_the_unsampled_first(result, @sources, budget, sample_size)
+
   sampling.plan(@sources, budget, sample_size)
 }
 

@@ -76,8 +76,13 @@ pub fn plan(sources: Map<Text, Source>, budget: Count, sample_size: PositiveCoun
       and each.reason != :thin
   }
 
+  claim accounts_for_everyone(result, sources)
+  claim puts_the_unsampled_first(result, sources, budget, sample_size)
+
   needs = needs_in_order(sources, sample_size)
-  write_out(needs, allot(needs, budget))
+  made = write_out(needs, allot(needs, budget))
+  proof spending_is_split(made.entries, sources)
+  made
 }
 
 fn needs_in_order(sources: Map<Text, Source>, sample_size: PositiveCount) -> List<Need> {
@@ -85,8 +90,20 @@ fn needs_in_order(sources: Map<Text, Source>, sample_size: PositiveCount) -> Lis
     sources.get(need.source) is some(source) and need.describes(source, sample_size)
   }
 
+  claim result.all_distinct(need => need.source) and has_the_unknown_first(result)
+  claim every name, source in sources {
+    reason_for(source) is none or result.any(need => need.source == name)
+  }
+
   var needs = List<Need>()
   for name, source in sources {
+    invariant needs.all_distinct(need => need.source)
+    invariant every need in needs {
+      not _rest.has(need.source)
+        and sources.get(need.source) is some(other)
+        and need.describes(other, sample_size)
+    }
+
     if need_of(name, source, needs.size, sample_size) is some(need) { needs.push(need) }
   }
 
@@ -96,6 +113,7 @@ fn needs_in_order(sources: Map<Text, Source>, sample_size: PositiveCount) -> Lis
 
 fn write_out(needs: [Need], allotted: [Count]) -> SamplingPlan {
   proved require allotted.size == needs.size and total_cost(needs, allotted) <= Int.max_value()
+  proved require needs.all_distinct(need => need.source)
 
   claim result.cost == result.entries.sum(entry => entry.cost) == total_cost(needs, allotted)
   claim every entry in result.entries {
@@ -105,6 +123,10 @@ fn write_out(needs: [Need], allotted: [Count]) -> SamplingPlan {
   claim every each in result.waiting {
     any at in 0..needs.size { needs[at].waits_as(each, allotted[at]) }
   }
+
+  claim lists_nobody_twice(result.entries, result.waiting)
+  claim every at, need in needs { need.is_listed(allotted[at], result.entries, result.waiting) }
+  claim paid_for_unknown(result.entries) == cost_of_unknown(needs, allotted)
 
   var entries = List<SamplingEntry>(), waiting = List<Waiting>()
   for at, samples in allotted {
@@ -116,6 +138,10 @@ fn write_out(needs: [Need], allotted: [Count]) -> SamplingPlan {
     invariant every each in waiting {
       any i in 0..at { needs[i].waits_as(each, allotted[i]) }
     }
+
+    invariant lists_nobody_twice(entries, waiting)
+    invariant every i in 0..at { needs[i].is_listed(allotted[i], entries, waiting) }
+    invariant paid_for_unknown(entries) == cost_of_unknown(needs, allotted[..at])
 
     Need { source, reason, documents_each, price, .. } = needs[at]
     if samples > 0 {
@@ -198,15 +224,30 @@ fn Thinness.exceeds(self, other: Thinness) -> Bool {
 // Returns how many samples each need gets.
 fn allot(needs: [Need], budget: Count) -> List<Count> {
   proved require every need in needs { need.first_samples <= 2 }
+  proved require has_the_unknown_first(needs)
 
   claim result.size == needs.size and total_cost(needs, result) <= budget
   claim every at, need in needs { need.may_get(result[at]) }
+  claim every at, need in needs {
+    if need.reason == :unknown {
+      need.is_served(result[at], budget - cost_of_unknown(needs, result))
+    }
+  }
 
   var samples = List<Count>.filled(needs.size, 0), left = budget
   for at, need in needs {
     invariant total_cost(needs, samples) + left == budget
     invariant every i in at..needs.size { samples[i] == 0 }
     invariant every i, each in needs { each.may_get(samples[i]) }
+    invariant every i in at..needs.size {
+      if needs[i].reason == :unknown { cost_of_unknown(needs, samples) + left == budget }
+    }
+
+    invariant every i in 0..at {
+      if needs[i].reason == :unknown {
+        needs[i].is_served(samples[i], budget - cost_of_unknown(needs, samples))
+      }
+    }
 
     // This divides, since twice a price may not fit even in an i128.
     if need.first_samples > 0 and need.price <= left / need.first_samples {
@@ -228,7 +269,11 @@ fn top_up(needs: [Need], edit samples: List<Count>, budget: Count) {
   claim terminates
   claim samples.size == needs.size
   claim total_cost(needs, samples) <= total_cost(needs, old samples) + budget
-  claim every at, need in needs { need.may_get(samples[at]) }
+  claim every at, need in needs {
+    need.may_get(samples[at]) and samples[at] >= (old samples)[at]
+  }
+
+  claim cost_of_unknown(needs, samples) == cost_of_unknown(needs, old samples)
 
   var left = budget, queue = Heap<Turn>()
   for at, need in needs {
@@ -243,7 +288,11 @@ fn top_up(needs: [Need], edit samples: List<Count>, budget: Count) {
     decreases samples.sum(count => 10 - count) + queue.size
     invariant samples.size == needs.size
     invariant total_cost(needs, samples) + left == total_cost(needs, old samples) + budget
-    invariant every at, each in needs { each.may_get(samples[at]) }
+    invariant every at, each in needs {
+      each.may_get(samples[at]) and samples[at] >= (old samples)[at]
+    }
+
+    invariant cost_of_unknown(needs, samples) == cost_of_unknown(needs, old samples)
     invariant turns == queue.items() and is_up_to_date(queue.items(), needs, samples)
 
     proof turn_is_taken(turns, turn, queue.items(), needs, samples)

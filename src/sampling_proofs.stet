@@ -31,6 +31,47 @@ spec fn Need.waits_as(self, waiting: Waiting, samples: Int) -> Bool {
   samples == 0 and waiting.source == @source and waiting.reason == @reason and @reason != :thin
 }
 
+spec fn Need.is_listed(self, samples: Int, entries: [SamplingEntry], waiting: [Waiting]) -> Bool {
+  if samples > 0 {
+    entries.any(entry => @is_met_by(entry, samples))
+  } else {
+    @reason == :thin or waiting.any(each => each.source == @source)
+  }
+}
+
+// It has the samples that it needs first, or else `spare` couldn't pay for them.
+spec fn Need.is_served(self, samples: Int, spare: Int) -> Bool {
+  samples >= @first_samples or @first_samples * @price > spare
+}
+
+spec fn has_the_unknown_first(needs: [Need]) -> Bool {
+  every i in 0..needs.size {
+    every j in i + 1..needs.size {
+      if needs[j].reason == :unknown { needs[i].reason == :unknown }
+    }
+  }
+}
+
+spec fn paid_for_unknown(entries: [SamplingEntry]) -> Int {
+  entries.sum(entry => if entry.reason == :unknown { entry.cost } else { 0 })
+}
+
+proof fn spending_is_split(entries: [SamplingEntry], sources: Map<Text, Source>) {
+  require every entry in entries {
+    has_samples(sources, entry.source) == (entry.reason != :unknown)
+  }
+
+  claim entries.sum(entry => entry.cost)
+    == paid_for_unknown(entries) + paid_for_sampled(entries, sources)
+
+  if not entries.is_empty() { spending_is_split(entries[..entries.size - 1], sources) }
+}
+
+spec fn cost_of_unknown(needs: [Need], samples: [Count]) -> Int {
+  range_list(0, min(needs.size, samples.size))
+    .sum(at => if needs[at].reason == :unknown { samples[at] * needs[at].price } else { 0 })
+}
+
 spec fn total_cost(needs: [Need], samples: [Count]) -> Int {
   range_list(0, min(needs.size, samples.size)).sum(at => samples[at] * needs[at].price)
 }
@@ -39,8 +80,17 @@ proof fn cost_of_change(needs: [Need], samples: [Count], at: Int, after: Count) 
   require 0 <= at < needs.size == samples.size
 
   spec changed = samples.with_item_at(at, after)
-  claim total_cost(needs, changed)
-    == total_cost(needs, samples) + (after - samples[at]) * needs[at].price
+  spec extra = (after - samples[at]) * needs[at].price
+  claim total_cost(needs, changed) == total_cost(needs, samples) + extra
+  claim cost_of_unknown(needs, changed)
+    == cost_of_unknown(needs, samples) + if needs[at].reason == :unknown { extra } else { 0 }
+
+  sum_differs_at(
+    range_list(0, needs.size),
+    at,
+    i => if needs[i].reason == :unknown { changed[i] * needs[i].price } else { 0 },
+    i => if needs[i].reason == :unknown { samples[i] * needs[i].price } else { 0 },
+  )
 
   sum_differs_at(
     range_list(0, needs.size),

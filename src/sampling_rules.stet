@@ -26,6 +26,48 @@ pub spec fn is_right_for(entry: SamplingEntry, source: Source, sample_size: Int)
     }
 }
 
+// Each unknown, misleading or unsure source has an entry or waits, and no source is listed twice.
+pub spec fn accounts_for_everyone(made: SamplingPlan, sources: Map<Text, Source>) -> Bool {
+  lists_nobody_twice(made.entries, made.waiting) and every name, source in sources {
+    if reason_for(source) is some(:unknown | :misleading | :unsure) {
+      made.entries.any(entry => entry.source == name)
+        or made.waiting.any(each => each.source == name)
+    }
+  }
+}
+
+// An unsampled source only waits if what's left, plus all that's spent on sources that already have
+// samples, couldn't pay for what it needs.
+pub spec fn puts_the_unsampled_first(
+  made: SamplingPlan,
+  sources: Map<Text, Source>,
+  budget: Int,
+  sample_size: Int,
+) -> Bool {
+  spare = budget - made.cost + paid_for_sampled(made.entries, sources)
+  every each in made.waiting {
+    if sources.get(each.source) is some(source) and source.sample.size() == 0 {
+      samples_needed(source) * price_of_sample(source, sample_size) > spare
+    }
+  }
+}
+
+spec fn paid_for_sampled(entries: [SamplingEntry], sources: Map<Text, Source>) -> Int {
+  entries.sum(entry => if has_samples(sources, entry.source) { entry.cost } else { 0 })
+}
+
+spec fn has_samples(sources: Map<Text, Source>, name: Text) -> Bool {
+  sources.get(name) is some(source) and source.sample.size() > 0
+}
+
+spec fn lists_nobody_twice(entries: [SamplingEntry], waiting: [Waiting]) -> Bool {
+  entries.all_distinct(entry => entry.source)
+    and waiting.all_distinct(each => each.source)
+    and every entry in entries {
+      every each in waiting { entry.source != each.source }
+    }
+}
+
 // What a source needs from one of the first three steps.
 spec fn samples_needed(source: Source) -> Int {
   match reason_for(source) {
