@@ -287,6 +287,7 @@ pub fn Catalog.plan_sampling(
 
   claim sampling.accounts_for_everyone(result, @sources)
   claim sampling.puts_the_unsampled_first(result, @sources, budget, sample_size)
+  claim sampling.leaves_nothing_usable(result, @sources, budget, sample_size)
 
   sampling.plan(@sources, budget, sample_size)
 }

@@ -78,6 +78,7 @@ pub fn plan(sources: Map<Text, Source>, budget: Count, sample_size: PositiveCoun
 
   claim accounts_for_everyone(result, sources)
   claim puts_the_unsampled_first(result, sources, budget, sample_size)
+  claim leaves_nothing_usable(result, sources, budget, sample_size)
 
   needs = needs_in_order(sources, sample_size)
   made = write_out(needs, allot(needs, budget))
@@ -228,17 +229,24 @@ fn allot(needs: [Need], budget: Count) -> List<Count> {
 
   claim result.size == needs.size and total_cost(needs, result) <= budget
   claim every at, need in needs { need.may_get(result[at]) }
+
+  spec unspent = budget - total_cost(needs, result)
+  claim every at, need in needs {
+    need.is_served(result[at], unspent) and not need.could_grow(result[at], unspent)
+  }
+
   claim every at, need in needs {
     if need.reason == :unknown {
       need.is_served(result[at], budget - cost_of_unknown(needs, result))
     }
   }
 
-  var samples = List<Count>.filled(needs.size, 0), left = budget
+  var samples = List<Count>.filled(needs.size, 0), left: Count = budget
   for at, need in needs {
     invariant total_cost(needs, samples) + left == budget
     invariant every i in at..needs.size { samples[i] == 0 }
     invariant every i, each in needs { each.may_get(samples[i]) }
+    invariant every i in 0..at { needs[i].is_served(samples[i], left) }
     invariant every i in at..needs.size {
       if needs[i].reason == :unknown { cost_of_unknown(needs, samples) + left == budget }
     }
@@ -257,28 +265,33 @@ fn allot(needs: [Need], budget: Count) -> List<Count> {
     }
   }
 
-  top_up(needs, edit samples, left)
+  top_up(needs, edit samples, edit left)
   samples
 }
 
 // One at a time, a sample goes to the thinnest source that could use it and that can be paid for.
-fn top_up(needs: [Need], edit samples: List<Count>, budget: Count) {
+fn top_up(needs: [Need], edit samples: List<Count>, edit left: Count) {
   proved require samples.size == needs.size
   proved require every at, need in needs { need.may_get(samples[at]) }
 
   claim terminates
   claim samples.size == needs.size
-  claim total_cost(needs, samples) <= total_cost(needs, old samples) + budget
+  claim total_cost(needs, samples) + left == total_cost(needs, old samples) + old left
+  claim left <= old left
+  claim every at, need in needs { not need.could_grow(samples[at], left) }
   claim every at, need in needs {
     need.may_get(samples[at]) and samples[at] >= (old samples)[at]
   }
 
   claim cost_of_unknown(needs, samples) == cost_of_unknown(needs, old samples)
 
-  var left = budget, queue = Heap<Turn>()
+  var queue = Heap<Turn>()
   for at, need in needs {
     invariant is_up_to_date(queue.items(), needs, samples)
     invariant every turn in queue.items() { turn.at < at }
+    invariant every i in 0..at {
+      if needs[i].could_use_more(samples[i]) { is_queued(queue.items(), i) }
+    }
 
     if next_turn(at, need, samples[at]) is some(turn) { queue.push(turn, goes_before) }
   }
@@ -287,13 +300,17 @@ fn top_up(needs: [Need], edit samples: List<Count>, budget: Count) {
   while queue.pop(goes_before) is some(turn) {
     decreases samples.sum(count => 10 - count) + queue.size
     invariant samples.size == needs.size
-    invariant total_cost(needs, samples) + left == total_cost(needs, old samples) + budget
+    invariant total_cost(needs, samples) + left == total_cost(needs, old samples) + old left
     invariant every at, each in needs {
       each.may_get(samples[at]) and samples[at] >= (old samples)[at]
     }
 
     invariant cost_of_unknown(needs, samples) == cost_of_unknown(needs, old samples)
     invariant turns == queue.items() and is_up_to_date(queue.items(), needs, samples)
+    invariant left <= old left
+    invariant every at, each in needs {
+      if each.could_grow(samples[at], left) { is_queued(queue.items(), at) }
+    }
 
     proof turn_is_taken(turns, turn, queue.items(), needs, samples)
     need = needs[turn.at]

@@ -15,6 +15,10 @@ spec fn Need.could_use_more(self, samples: Int) -> Bool {
   @reason is :unsure | :thin and samples < 10 and @seen + samples * @documents_each < (@size else 0)
 }
 
+spec fn Need.could_grow(self, samples: Int, left: Int) -> Bool {
+  @could_use_more(samples) and @price <= left
+}
+
 spec fn Need.may_get(self, samples: Int) -> Bool {
   samples <= 10 and (samples == 0 or samples == @first_samples or @could_use_more(samples - 1))
 }
@@ -107,6 +111,8 @@ spec fn is_up_to_date(turns: [Turn], needs: [Need], samples: [Count]) -> Bool {
   }
 }
 
+spec fn is_queued(turns: [Turn], at: Int) -> Bool { turns.count(turn => turn.at == at) > 0 }
+
 // The other turns stay up to date, whether or not this one's need gets its sample.
 proof fn turn_is_taken(turns: [Turn], turn: Turn, others: [Turn], needs: [Need], samples: [Count]) {
   require is_permutation(others + [turn], turns) and is_up_to_date(turns, needs, samples)
@@ -115,6 +121,9 @@ proof fn turn_is_taken(turns: [Turn], turn: Turn, others: [Turn], needs: [Need],
   claim every other in others { other.at != turn.at }
   claim is_up_to_date(others, needs, samples)
   claim is_up_to_date(others, needs, samples.with_item_at(turn.at, samples[turn.at] + 1))
+  claim every at: Int {
+    is_queued(turns, at) == (at == turn.at or is_queued(others, at))
+  }
 
   prove is_up_to_date(others + [turn], needs, samples)
 }
@@ -126,6 +135,9 @@ proof fn turn_is_added(others: [Turn], turn: Turn, turns: [Turn], needs: [Need],
   require every other in others { other.at != turn.at }
 
   claim is_up_to_date(turns, needs, samples)
+  claim every at: Int {
+    is_queued(turns, at) == (at == turn.at or is_queued(others, at))
+  }
 
   prove is_up_to_date(others + [turn], needs, samples)
 }

@@ -52,6 +52,27 @@ pub spec fn puts_the_unsampled_first(
   }
 }
 
+// A source that what's left could pay for has an entry, and could use no more samples than it has.
+pub spec fn leaves_nothing_usable(
+  made: SamplingPlan,
+  sources: Map<Text, Source>,
+  budget: Int,
+  sample_size: Int,
+) -> Bool {
+  every name, source in sources {
+    price = price_of_sample(source, sample_size)
+    match reason_for(source) {
+      none => true
+      some(:unknown | :misleading) => samples_needed(source) * price > budget - made.cost
+        or made.entries.any(entry => entry.source == name)
+      some(:unsure | :thin) => price > budget - made.cost
+        or made.entries.any(
+          entry => entry.source == name and not has_room(source, entry.samples, sample_size)
+        )
+    }
+  }
+}
+
 spec fn paid_for_sampled(entries: [SamplingEntry], sources: Map<Text, Source>) -> Int {
   entries.sum(entry => if has_samples(sources, entry.source) { entry.cost } else { 0 })
 }
