@@ -1,9 +1,10 @@
 // Runs a portal of 500 archives, each sampled three times, and checks how good its choices are
-// against the archives' true contents. It prints how long each part takes.
+// against the archives' true contents. It also plans sampling for far more archives than that. It
+// prints how long each part takes.
 
 import bytes
 import random
-import scout { Catalog, Document, Query, Terms }
+import scout { Catalog, Document, Query, SamplingPlan, Terms }
 
 const archive_count = 500
 const topic_count = 100
@@ -15,6 +16,7 @@ const archives_to_ask = 5
 data Archive { size: Int, main_topic: Int }
 
 data PoorChoices { found: Int, possible: Int }
+data WrongCost { found: Int, expected: Int }
 
 fn Archive.topic_of(self, number: Int) -> Int {
   if number % 2 == 0 { @main_topic } else { number / 2 % topic_count }
@@ -61,6 +63,9 @@ fn main() {
   loaded = bytes.try_decode<Catalog>(saved) else panic("it was just saved")
   Console.print("saving and loading {saved.size / 1_000_000} MB: {Clock.monotonic() - start}")
   check_choices(loaded, archives)
+
+  _ = time_sampling(loaded, "these archives")
+  check_largest_sampling()
 }
 
 // The chosen archives have to hold 90% as many answers as the best possible choice.
@@ -82,4 +87,26 @@ fn time_plan(catalog: Catalog, label: Str, query: Query, budget: Int) {
   start = Clock.monotonic()
   plan = catalog.plan(query, budget)
   Console.print("{label}: {plan.requests.size} requests in {Clock.monotonic() - start}")
+}
+
+// Every archive is thin enough for ten samples, which makes the most work.
+fn check_largest_sampling() {
+  count = 100_000
+  var rng = random.new(2), catalog = Catalog()
+  for at in 0..count {
+    catalog.add_source("{at}", Terms { cost_per_query: 10, cost_per_result: 1, max_results: 50 })
+    catalog.set_size("{at}", 1000 + rng.below(1_000_000))
+    catalog.add_sample("{at}", [Document { id: "1", text: "flood" }])
+  }
+
+  found = time_sampling(catalog, "{count} thin archives").cost
+  expected = count * 10 * 120
+  if found != expected { fail WrongCost { found, expected } }
+}
+
+fn time_sampling(catalog: Catalog, label: Str) -> SamplingPlan {
+  start = Clock.monotonic()
+  plan = catalog.plan_sampling(Int.max_value())
+  Console.print("sampling {label}: {plan.entries.size} entries in {Clock.monotonic() - start}")
+  plan
 }

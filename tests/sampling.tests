@@ -1,6 +1,7 @@
 // Which sources a sampling plan chooses, in what order, and at what cost.
 
 import bytes
+import random
 import scout { Catalog, Document, Query, SamplingEntry, SamplingPlan, Terms }
 
 // A sample of 100 costs 120.
@@ -268,4 +269,29 @@ test "a stated size that's too low stops further sampling until it's corrected" 
   expect catalog.lines(120) == ["total 0"]
   catalog.set_size("a", 5000)
   expect catalog.lines(120) == ["a thin: 1 of 100 for 120", "total 120"]
+}
+
+test "rounds of planning, drawing and adding replace a misleading sample, and find each size" {
+  var catalog = Catalog(), rng = random.new(1)
+  true_sizes = Map.of_pairs([("small", 300), ("large", 5000), ("stale", 2000)])
+  for name in ["small", "large"] { catalog.add(name, none) }
+  catalog.add_sampled("stale", none)
+  catalog.see("stale", "ash elm oak", total: 0)
+  for _ in 0..5 {
+    for entry in catalog.plan_sampling(1000).entries {
+      if entry.reason == :misleading { catalog.forget_samples(entry.source) }
+      for _ in 0..entry.samples {
+        catalog.add_sample(entry.source, List.filled_by(entry.documents_each, _ => Document {
+          id: "{rng.below(true_sizes[entry.source])}",
+          text: "harvest",
+        }))
+      }
+    }
+  }
+
+  plan = catalog.plan_sampling(largest)
+  expect plan.entries.all(entry => entry.reason == :thin) and plan.waiting.is_empty()
+  for name, size in true_sizes {
+    expect catalog.size_of(name) is :about(estimate) and (estimate - size).abs() <= size / 4
+  }
 }
