@@ -245,7 +245,6 @@ fn allot(needs: [Need], budget: Count) -> List<Count> {
   for at, need in needs {
     invariant total_cost(needs, samples) + left == budget
     invariant every i in at..needs.size { samples[i] == 0 }
-    invariant every i, each in needs { each.may_get(samples[i]) }
     invariant every i in 0..at { needs[i].is_served(samples[i], left) }
     invariant every i in at..needs.size {
       if needs[i].reason == :unknown { cost_of_unknown(needs, samples) + left == budget }

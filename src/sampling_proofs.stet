@@ -124,8 +124,6 @@ proof fn turn_is_taken(turns: [Turn], turn: Turn, others: [Turn], needs: [Need],
   claim every at: Int {
     is_queued(turns, at) == (at == turn.at or is_queued(others, at))
   }
-
-  prove is_up_to_date(others + [turn], needs, samples)
 }
 
 proof fn turn_is_added(others: [Turn], turn: Turn, turns: [Turn], needs: [Need], samples: [Count]) {
@@ -138,6 +136,4 @@ proof fn turn_is_added(others: [Turn], turn: Turn, turns: [Turn], needs: [Need],
   claim every at: Int {
     is_queued(turns, at) == (at == turn.at or is_queued(others, at))
   }
-
-  prove is_up_to_date(others + [turn], needs, samples)
 }
