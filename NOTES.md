@@ -1,12 +1,14 @@
 # Notes
 
 ## Open questions
-- **When misleading sources are sampled, does one with no stated size count as the largest?** It doesn't.
-  It goes by its estimate, as "larger" does in the ranking, since its size isn't `:unknown`. But that
-  estimate comes from the samples that are about to be forgotten.
-- **Should a stated size that's below the documents seen still cap a misleading source's new sample?** It
-  does, as the ticket's price says. With 30 stated and 100 seen, I'm told to forget the 100 and draw 30.
-  Its size still counts as 100 when the sources are put in order, which keeps rule 5.
+- **What should a home source get when it can't have its first page?** The ticket says that it's always
+  asked, but rules 1 and 2 come first. If the budget can't pay for the page, it gets as many results as
+  the whole budget buys, which may leave nothing for the others. If that's none, or it's unavailable, or
+  `max_sources` is 0, the plan is the usual one, and the call doesn't fail.
+- **Should a home source get more than its first page when the others leave budget unspent?** The ticket
+  gives it just the page, but rule 6 comes first. It has a place, so I count it as considered, and it
+  gets what they leave. It stays at its page where rule 6 asks for no more: if its results are free, or
+  if it's one that a plan wouldn't consider for want of hits.
 
 ## Rules that must always hold
 1. A plan never costs me more than my budget.
@@ -24,6 +26,8 @@
 11. A sampling plan never costs more than its budget, and never includes an unavailable source.
 12. An available, unsampled source never waits if what's left, plus all that's spent on sources that
     already have samples, could pay for what it needs.
+13. Naming a home source changes nothing in the ranking, the list of misleading samples or the catalog.
+14. Naming a source as home never gets it fewer results than it would have had.
 
 ## Other rules
 ### Words
@@ -70,6 +74,16 @@
   hit would stand for. An unknown one isn't asked for more than its stated size, or 1 if that's 0.
   Budget that nobody can use is left unspent.
 
+### A home source
+- A plan may name one home source, for that plan alone. Its first page is 10 results, or fewer if the
+  limits on one request, above, or the whole budget allow fewer.
+- If the usual plan asks it for that many, or it's unavailable, or `max_sources` is 0, that's the plan.
+- Otherwise it's asked for its first page, whatever its rank or hits, at its own prices and in one of the
+  places. The others share the remaining budget and places as if it were unavailable. So its hits still
+  count in the mean for unknown sources, but don't keep sources with no hits from being considered.
+- What the others leave then buys it more results, if it charges for each and would have been considered
+  but for `max_sources`. Requests are still in order of rank.
+
 ### Misleading samples
 - A report is compared with what the sample predicts when the report is made. The prediction is wrong
   if it's out by more than a factor of 3, after allowing two standard deviations for luck in the hits.
@@ -101,7 +115,8 @@
   and waits. A thin source never waits.
   1. Each unknown source gets one sample if its size is stated, and otherwise two or none. Larger sources
      go first, and an unknown size is larger than any that can be stated.
-  2. Each misleading source, likewise.
+  2. Each misleading source, likewise. One with no stated size is ordered by its estimate. A stated size
+     that's below the documents seen still caps the new sample, but the order goes by the number seen.
   3. Each unsure source gets one. Those that have had only one sample go first, and otherwise the
      thinnest. An empty sample doesn't count as one.
   4. One at a time, a sample goes to the thinnest unsure or thin source that what's left can pay for. A
