@@ -237,6 +237,23 @@ pub fn Catalog.plan(self, query: Query, budget: Count, max_sources: Count? = non
   }
 }
 
+// Like `plan`, but `home` is asked for at least its first page, if it's available and the budget
+// and `max_sources` allow. This is a call of its own so that `plan`'s callers have no failure to
+// handle.
+pub fn Catalog.plan_with_home(
+  self,
+  query: Query,
+  budget: Count,
+  home: Str,
+  max_sources: Count? = none,
+) -> Plan fails NoSuchSource {
+  usual = @plan(query, budget, max_sources)
+  at = usual.ranking.find_where(each => each.source == home) else fail NoSuchSource { name: home }
+  places = max_sources else usual.ranking.size
+  chosen = requests.with_home(usual.requests, usual.ranking, at, budget, places)
+  Plan { ..usual, cost: chosen.sum(request => request.cost), requests: chosen }
+}
+
 // Says what a source really had for a query, so that its sample can be judged.
 pub fn Catalog.report(edit self, name: Str, query: Query, outcome: Outcome) fails NoSuchSource {
   claim never panics

@@ -40,6 +40,8 @@ internal fn Prospect.new(
   Prospect { source, terms, is_available, size, forecast }
 }
 
+internal fn Prospect.set_unavailable(edit self) { @is_available = false }
+
 // How many of an archive's documents `hits` in its sample stand for.
 pub fn scale_up(hits: Size, sampled: Size, documents: Count) -> Count {
   require hits <= sampled and sampled > 0

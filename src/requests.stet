@@ -1,6 +1,6 @@
 // Turns a ranking into requests: which sources to ask, and for how many results.
 
-part requests_proofs, requests_rules
+part requests_home, requests_proofs, requests_rules
 
 import ./ranking {
   Prospect, expected_answers, is_by_expected_answers, mean_answers, scale_up, typical_answers,

@@ -69,7 +69,7 @@ pub fn allot(bids: [Bid], budget: Count, places: Count, favored: Size) -> List<C
 }
 
 // As many results as the bid wants and `left` can pay for.
-fn most_affordable(bid: Bid, left: Count) -> Count {
+pub fn most_affordable(bid: Bid, left: Count) -> Count {
   claim result <= bid.most and bid.terms.charge(result) <= left
   claim not could_grow(bid, result, left - bid.terms.charge(result))
 
