@@ -38,7 +38,7 @@ pub fn choose(ranked: [Prospect], budget: Count, max_sources: Count) -> List<Req
 
   // A small sample misses most rare topics. So if none has a hit, there's nothing to weigh the
   // sources by, but that's no reason to ask nobody.
-  is_blind = not ranked.any(prospect => can_ask(prospect, budget) and (hits(prospect) else 0) > 0)
+  is_blind = not can_ask_any_with_hits(ranked, budget)
   chosen = shortlist(ranked, budget, is_blind)
   typical = typical_answers(ranked)
   bids = chosen.map(each => bid(each, if is_blind { 1 } else { each.weight(typical) }))
@@ -142,6 +142,10 @@ fn bid(prospect: Prospect, weight: PositiveCount) -> Bid {
 
 fn can_ask(prospect: Prospect, budget: Count) -> Bool {
   prospect.is_available and prospect.terms.cost(1) <= budget
+}
+
+fn can_ask_any_with_hits(ranked: [Prospect], budget: Count) -> Bool {
+  ranked.any(prospect => can_ask(prospect, budget) and (hits(prospect) else 0) > 0)
 }
 
 fn hits(prospect: Prospect) -> Size? {

@@ -15,16 +15,34 @@ pub fn with_home(
   home = ranked[at]
   if max_sources == 0 or not can_ask(home, budget) { return copy usual }
 
-  page = min(page_size, shares.most_affordable(bid(home, weight: 1), budget))
+  wanted = bid(home, weight: 1)
+  page = min(page_size, shares.most_affordable(wanted, budget))
   if usual.any(request => request.source == home.source and request.results >= page) {
     return copy usual
   }
 
-  cost = Int(home.terms.cost(page))
-  var requests = choose(without_home(ranked, at), budget - cost, max_sources - 1)
+  rest = budget - Int(home.terms.cost(page))
+  var requests = choose(without_home(ranked, at), rest, max_sources - 1)
+  results = if takes_spare_budget(home, ranked, budget) {
+    shares.most_affordable(wanted, budget - requests.sum(request => request.cost))
+  } else {
+    page
+  }
+
   place = count_from(requests, ranked[..at])
-  requests.insert(place, Request { source: home.source, results: page, cost })
+  requests.insert(place, Request {
+    source: home.source,
+    results,
+    cost: Int(home.terms.cost(results)),
+  })
+
   requests
+}
+
+// Budget mustn't be left unspent while a source that's considered could use it. That's the only
+// reason to go beyond the first page, and results that are free use none.
+fn takes_spare_budget(home: Prospect, ranked: [Prospect], budget: Count) -> Bool {
+  home.terms.cost_per_result > 0 and (hits(home) != 0 or not can_ask_any_with_hits(ranked, budget))
 }
 
 // The home source stays in the ranking, since unknown sources are weighed by the mean of them all.

@@ -143,6 +143,37 @@ test "with no places, not even a home source is asked" {
   expect archives().asked(100, "h", max_sources: 0) == " for 0"
 }
 
+test "a home source gets the budget that its first page leaves the others unable to use" {
+  var catalog = archives()
+  catalog.set_terms("a", Terms { ..usual, cost_per_query: 35 })
+  expect catalog.plan(Query("flood"), 50).asked() == "a=3 b=2 for 50"
+
+  // With a out of reach, and b as if it couldn't be asked, h is considered though it has no hits.
+  expect catalog.asked(50, "b") == "b=10 h=20 for 50"
+
+  catalog.remove_source("h")
+  expect catalog.asked(50, "b") == "b=40 for 50"
+}
+
+test "a home source that max_sources would have left out gets spare budget, up to its limits" {
+  catalog = archives()
+  expect catalog.asked(45, "b", max_sources: 1) == "b=35 for 45"
+  expect catalog.asked(1000, "b", max_sources: 1) == "b=50 for 60"
+}
+
+test "a home source with no hits only gets spare budget if no source that could be asked has any" {
+  catalog = archives()
+  expect catalog.asked(1000, "h") == "a=50 b=50 h=10 for 140"
+  expect catalog.plan_with_home(Query("comet"), 100, "h", max_sources: 2).asked()
+    == "a=50 h=30 for 100"
+}
+
+test "a home source whose results are free can't use spare budget, and stays at its first page" {
+  var catalog = archives()
+  catalog.set_terms("b", Terms {})
+  expect catalog.asked(100, "b", max_sources: 1) == "b=10 for 1"
+}
+
 // It compiles only while `plan` can't fail, which programs that name no home source may rely on.
 fn cost_of(catalog: Catalog, text: Str) -> Int fails scout.NoWords {
   catalog.plan(Query(text), 100).cost
