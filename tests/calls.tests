@@ -1,7 +1,7 @@
 // Drawn series of a Catalog's calls, with saves and loads among them, against a plain model.
 
 import bytes
-import scout { Catalog, Document, Matching, Misleading, Outcome, Query, Terms }
+import scout { Catalog, Document, Matching, Misleading, NoSuchSource, Outcome, Plan, Query, Terms }
 import ./plain_catalog { Archive }
 import ./plain_judge
 import ./plain_sampling
@@ -85,7 +85,7 @@ fn call_model(edit archives: List<Archive>, name: Str, call: Call) -> Bool {
   true
 }
 
-data Question { search: Search, budget: Some, max_sources: Few?, extra_documents: Few }
+data Question { search: Search, budget: Some, max_sources: Few?, home: Name, extra_documents: Few }
 
 fn expect_same(catalog: Catalog, archives: [Archive], question: Question) {
   expect catalog.source_names() == archives.map(archive => archive.name)
@@ -95,7 +95,7 @@ fn expect_same(catalog: Catalog, archives: [Archive], question: Question) {
     bias: try plain_judge.bias(archive.reports),
   })
 
-  Question { search, budget, max_sources, extra_documents } = question
+  Question { search, budget, max_sources, home, extra_documents } = question
   query = search.query()
   plan = catalog.plan(query, budget, max_sources)
   ranked = plain_catalog.ranking(archives, query)
@@ -107,6 +107,14 @@ fn expect_same(catalog: Catalog, archives: [Archive], question: Question) {
     )
   expect plan.requests == plain_catalog.requests(ranked, query, budget, max_sources)
   expect plan.misleading == catalog.misleading()
+
+  if ranked.first_where(archive => archive.name == home.name) is some(archive) {
+    requests = plain_catalog.requests_with_home(ranked, query, budget, archive, max_sources)
+    expect catalog.plan_with_home(query, budget, home.name, max_sources)
+      == Plan { ..plan, requests, cost: requests.sum(request => request.cost) }
+  } else {
+    expect catalog.plan_with_home(query, budget, home.name, max_sources) fails NoSuchSource { .. }
+  }
 
   sample_size = 1 + extra_documents
   expect catalog.plan_sampling(budget, sample_size)

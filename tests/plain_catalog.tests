@@ -152,3 +152,44 @@ pub fn requests(ranked: [Archive], query: Query, budget: Int, max_sources: Int?)
 
   made
 }
+
+pub fn requests_with_home(
+  ranked: [Archive],
+  query: Query,
+  budget: Int,
+  home: Archive,
+  max_sources: Int?,
+) -> List<Request> {
+  usual = requests(ranked, query, budget, max_sources)
+  var results = min(10, home.most_results(query))
+  while plain_shares.cost(home.terms, results) > budget { results -= 1 }
+  usual_results = usual.first_where(request => request.source == home.name)?.results else 0
+  if usual_results >= results or not home.is_available or max_sources == 0 { return usual }
+
+  var made = requests(
+    ranked.map(each => Archive {
+      ..each,
+      is_available: each.is_available and each.name != home.name,
+    }),
+    query,
+    budget - plain_shares.cost(home.terms, results),
+    max_sources.map(places => places - 1),
+  )
+
+  is_considered = home.estimate(query)?.hits != 0 or ranked.all(archive => {
+    not archive.is_available
+      or plain_shares.cost(archive.terms, 1) > budget
+      or (archive.estimate(query)?.hits else 0) == 0
+  })
+
+  left = budget - made.sum(request => request.cost)
+  if is_considered and home.terms.cost_per_result > 0 {
+    while results < home.most_results(query)
+        and plain_shares.cost(home.terms, results + 1) <= left {
+      results += 1
+    }
+  }
+
+  made.push(Request { source: home.name, results, cost: plain_shares.cost(home.terms, results) })
+  ranked.flat_map(archive => made.filter(request => request.source == archive.name))
+}
