@@ -247,6 +247,39 @@ pub fn Catalog.plan_with_home(
   home: Str,
   max_sources: Count? = none,
 ) -> Plan fails NoSuchSource {
+  claim never panics
+  claim terminates
+  claim fails == not @sources.has(home)
+  claim if succeeds {
+    result.cost == result.requests.sum(request => request.cost) <= budget
+  }
+
+  claim if succeeds and max_sources is some(most) { result.requests.size <= most }
+
+  // Only available sources are asked, each once and at its own prices.
+  claim if succeeds {
+    result.requests.all_distinct(request => request.source) and every request in result.requests {
+      @sources.get(request.source) is some(source)
+        and source.is_available
+        and request.results <= source.terms.max_results
+        and request.cost == source.terms.charge(request.results)
+    }
+  }
+
+  spec plain = @plan(query, budget, max_sources)
+  spec limit = max_sources else @sources.size
+  claim if succeeds {
+    result.ranking == plain.ranking and result.misleading == plain.misleading
+  }
+
+  claim every each in plain.ranking {
+    if succeeds and each.source == home {
+      requests.serves_the_home(result.requests, plain.requests, each, budget, limit)
+        and requests.results_from(result.requests, each)
+          >= requests.results_from(plain.requests, each)
+    }
+  }
+
   usual = @plan(query, budget, max_sources)
   at = usual.ranking.find_where(each => each.source == home) else fail NoSuchSource { name: home }
   places = max_sources else usual.ranking.size

@@ -12,31 +12,73 @@ pub fn with_home(
   budget: Count,
   max_sources: Count,
 ) -> List<Request> {
+  proved require at < ranked.size and ranked.all_distinct(prospect => prospect.source)
+  proved require is_by_expected_answers(ranked, mean_answers(ranked))
+  proved require keeps_to_limits(usual, ranked, budget, max_sources)
+
+  claim keeps_to_limits(result, ranked, budget, max_sources)
+  claim serves_the_home(result, usual, ranked[at], budget, max_sources)
+
   home = ranked[at]
   if max_sources == 0 or not can_ask(home, budget) { return copy usual }
 
-  wanted = bid(home, weight: 1)
-  page = min(page_size, shares.most_affordable(wanted, budget))
+  page = first_page(home, budget)
+  proof results_are_one_request(usual, home)
   if usual.any(request => request.source == home.source and request.results >= page) {
     return copy usual
   }
 
+  make_room(ranked, at, page, budget, max_sources)
+}
+
+// If the budget can't pay for the whole page, this is as much of it as it can.
+fn first_page(home: Prospect, budget: Count) -> PositiveCount {
+  proved require is_in_reach(home, budget)
+
+  claim result <= useful_results(home) and home.terms.charge(result) <= budget
+  claim every results: Int { has_first_page(home, results, budget) == (results >= result) }
+
+  min(page_size, most_results(home, budget))
+}
+
+// Asks the home source for `page` results, and lets the others share the rest.
+fn make_room(
+  ranked: [Prospect],
+  at: Size,
+  page: PositiveCount,
+  budget: Count,
+  max_sources: PositiveCount,
+) -> List<Request> {
+  proved require at < ranked.size and ranked.all_distinct(prospect => prospect.source)
+  proved require is_by_expected_answers(ranked, mean_answers(ranked))
+  proved require ranked[at].is_available and ranked[at].terms.charge(page) <= budget
+  proved require page <= useful_results(ranked[at])
+
+  claim keeps_to_limits(result, ranked, budget, max_sources)
+  claim page <= results_from(result, ranked[at]) <= useful_results(ranked[at])
+
+  home = ranked[at]
   rest = budget - Int(home.terms.cost(page))
   var requests = choose(without_home(ranked, at), rest, max_sources - 1)
   results = if takes_spare_budget(home, ranked, budget) {
-    shares.most_affordable(wanted, budget - requests.sum(request => request.cost))
+    most_results(home, budget - requests.sum(request => request.cost))
   } else {
     page
   }
 
-  place = count_from(requests, ranked[..at])
-  requests.insert(place, Request {
-    source: home.source,
-    results,
-    cost: Int(home.terms.cost(results)),
-  })
-
+  prove page <= results <= useful_results(home)
+  prove not is_asked(requests, home)
+  request = Request { source: home.source, results, cost: Int(home.terms.cost(results)) }
+  requests.insert(count_from(requests, ranked[..at]), request)
   requests
+}
+
+// As many results as the source could use and `budget` can buy.
+fn most_results(prospect: Prospect, budget: Count) -> Count {
+  claim prospect.terms.charge(result) <= budget
+  claim is_filled(prospect, result, budget - prospect.terms.charge(result))
+
+  shares.most_affordable(bid(prospect, weight: 1), budget)
 }
 
 // Budget mustn't be left unspent while a source that's considered could use it. That's the only
@@ -47,6 +89,10 @@ fn takes_spare_budget(home: Prospect, ranked: [Prospect], budget: Count) -> Bool
 
 // The home source stays in the ranking, since unknown sources are weighed by the mean of them all.
 fn without_home(ranked: [Prospect], at: Size) -> List<Prospect> {
+  proved require at < ranked.size
+
+  claim mean_answers(result) == mean_answers(ranked)
+
   var others = copy ranked
   others[at].set_unavailable()
   others
@@ -54,6 +100,8 @@ fn without_home(ranked: [Prospect], at: Size) -> List<Prospect> {
 
 // How many of the requests go to the sources at the top of the ranking. Both are in order of rank.
 fn count_from(requests: [Request], top: [Prospect]) -> Size {
+  claim result <= requests.size
+
   var count = 0
   for prospect in top {
     if requests.get(count) is some(next) and next.source == prospect.source { count += 1 }

@@ -133,3 +133,13 @@ proof fn place_among_candidates(ranked: [Prospect], budget: Int, is_picky: Bool,
   spec place = candidates(ranked[..at], budget, is_picky).size
   claim candidates(ranked, budget, is_picky).get(place) == ranked[at]
 }
+
+proof fn results_are_one_request(requests: [Request], prospect: Prospect) {
+  require requests.all_distinct(request => request.source)
+
+  claim every request in requests {
+    if request.source == prospect.source { results_from(requests, prospect) == request.results }
+  }
+
+  claim is_asked(requests, prospect) or results_from(requests, prospect) == 0
+}

@@ -150,6 +150,44 @@ spec fn spent_on_the_empty(requests: [Request], chosen: [Prospect]) -> Int {
   })
 }
 
+// The requests fit the budget and the places. Each is allowed, and no source has two.
+pub spec fn keeps_to_limits(
+  requests: [Request],
+  ranked: [Prospect],
+  budget: Int,
+  max_sources: Count,
+) -> Bool {
+  requests.sum(request => request.cost) <= budget
+    and requests.size <= max_sources
+    and requests.all_distinct(request => request.source)
+    and every request in requests {
+      any prospect in ranked { is_allowed(request, prospect) }
+    }
+}
+
+// The home source gets its first page if it can, and never less than the `usual` requests give it.
+// Those only change to get it more.
+pub spec fn serves_the_home(
+  requests: [Request],
+  usual: [Request],
+  home: Prospect,
+  budget: Int,
+  max_sources: Count,
+) -> Bool {
+  results = results_from(requests, home)
+  usual_results = results_from(usual, home)
+  if not home.is_available or max_sources == 0 or has_first_page(home, usual_results, budget) {
+    requests == usual
+  } else {
+    has_first_page(home, results, budget) and usual_results < results <= useful_results(home)
+  }
+}
+
+// The results are a first page or more, or else as much of one as the whole budget can buy.
+spec fn has_first_page(home: Prospect, results: Int, budget: Int) -> Bool {
+  results >= min(10, useful_results(home)) or home.terms.charge(results + 1) > budget
+}
+
 spec fn is_asked(requests: [Request], prospect: Prospect) -> Bool {
   requests.any(request => request.source == prospect.source)
 }
