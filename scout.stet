@@ -272,6 +272,10 @@ pub fn Catalog.plan_with_home(
     result.ranking == plain.ranking and result.misleading == plain.misleading
   }
 
+  claim if succeeds {
+    requests.leaves_nothing_usable(result.requests, result.ranking, home, budget, limit)
+  }
+
   claim every each in plain.ranking {
     if succeeds and each.source == home {
       requests.serves_the_home(result.requests, plain.requests, each, budget, limit)

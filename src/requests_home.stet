@@ -15,11 +15,14 @@ pub fn with_home(
   proved require at < ranked.size and ranked.all_distinct(prospect => prospect.source)
   proved require is_by_expected_answers(ranked, mean_answers(ranked))
   proved require keeps_to_limits(usual, ranked, budget, max_sources)
+  proved require fills(usual, placed(usual, eligible(ranked, budget), max_sources), budget)
 
   claim keeps_to_limits(result, ranked, budget, max_sources)
+  claim leaves_nothing_usable(result, ranked, ranked[at].source, budget, max_sources)
   claim serves_the_home(result, usual, ranked[at], budget, max_sources)
 
   home = ranked[at]
+  proof nothing_usable_is_left(usual, ranked, home.source, budget, max_sources)
   if max_sources == 0 or not can_ask(home, budget) { return copy usual }
 
   page = first_page(home, budget)
@@ -55,11 +58,14 @@ fn make_room(
   proved require page <= useful_results(ranked[at])
 
   claim keeps_to_limits(result, ranked, budget, max_sources)
+  claim leaves_nothing_usable(result, ranked, ranked[at].source, budget, max_sources)
   claim page <= results_from(result, ranked[at]) <= useful_results(ranked[at])
 
   home = ranked[at]
   rest = budget - Int(home.terms.cost(page))
-  var requests = choose(without_home(ranked, at), rest, max_sources - 1)
+  others = without_home(ranked, at)
+  var requests = choose(others, rest, max_sources - 1)
+  proof nothing_usable_is_left(requests, others, home.source, rest, max_sources - 1)
   results = if takes_spare_budget(home, ranked, budget) {
     most_results(home, budget - requests.sum(request => request.cost))
   } else {
@@ -69,7 +75,10 @@ fn make_room(
   prove page <= results <= useful_results(home)
   prove not is_asked(requests, home)
   request = Request { source: home.source, results, cost: Int(home.terms.cost(results)) }
+  spec shared_out = requests
+  spec added = request
   requests.insert(count_from(requests, ranked[..at]), request)
+  proof home_is_added(requests, shared_out, added, ranked, others, at, budget, rest, max_sources)
   requests
 }
 
@@ -91,6 +100,7 @@ fn takes_spare_budget(home: Prospect, ranked: [Prospect], budget: Count) -> Bool
 fn without_home(ranked: [Prospect], at: Size) -> List<Prospect> {
   proved require at < ranked.size
 
+  claim is_without_home(result, ranked, at)
   claim mean_answers(result) == mean_answers(ranked)
 
   var others = copy ranked

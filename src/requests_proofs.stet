@@ -143,3 +143,150 @@ proof fn results_are_one_request(requests: [Request], prospect: Prospect) {
 
   claim is_asked(requests, prospect) or results_from(requests, prospect) == 0
 }
+
+// An eligible source either had a place, or ranks below all that did.
+proof fn filled_or_crowded_out(
+  requests: [Request],
+  ranked: [Prospect],
+  budget: Count,
+  max_sources: Count,
+  at: Int,
+) {
+  spec is_picky = has_hits_in_reach(ranked, budget)
+  spec chosen = placed(requests, eligible(ranked, budget), max_sources)
+
+  require ranked.all_distinct(prospect => prospect.source)
+  require fills(requests, chosen, budget), requests.size <= max_sources
+  require 0 <= at < ranked.size, is_candidate(ranked[at], budget, is_picky)
+
+  spec left = budget - requests.sum(request => request.cost)
+  claim is_filled(ranked[at], results_from(requests, ranked[at]), left)
+    or (requests.size == max_sources
+      and every i in at..ranked.size { not is_asked(requests, ranked[i]) })
+
+  spec place = candidates(ranked[..at], budget, is_picky).size
+  place_among_candidates(ranked, budget, is_picky, at)
+  prove chosen == eligible(ranked, budget)[..chosen.size]
+  prove every i in at..ranked.size {
+    if is_asked(requests, ranked[i]) { place < chosen.size }
+  } by {
+    asked_had_a_place(requests, ranked, budget, chosen.size, at, i)
+  }
+}
+
+proof fn asked_had_a_place(
+  requests: [Request],
+  ranked: [Prospect],
+  budget: Count,
+  reached: Int,
+  i: Int,
+  j: Int,
+) {
+  require 0 <= reached <= eligible(ranked, budget).size
+
+  spec chosen = eligible(ranked, budget)[..reached]
+  spec is_picky = has_hits_in_reach(ranked, budget)
+
+  require ranked.all_distinct(prospect => prospect.source), fills(requests, chosen, budget)
+  require 0 <= i <= j < ranked.size, is_asked(requests, ranked[j])
+
+  claim candidates(ranked[..i], budget, is_picky).size < reached
+
+  prove candidates(ranked, budget, is_picky).all_distinct(prospect => prospect.source)
+  prove chosen.has(ranked[j])
+  place_among_candidates(ranked, budget, is_picky, j)
+  prove candidates(ranked[..j], budget, is_picky).size < reached
+}
+
+proof fn nothing_usable_is_left(
+  requests: [Request],
+  ranked: [Prospect],
+  home: Str,
+  budget: Count,
+  max_sources: Count,
+) {
+  require ranked.all_distinct(prospect => prospect.source), requests.size <= max_sources
+  require fills(requests, placed(requests, eligible(ranked, budget), max_sources), budget)
+
+  claim leaves_nothing_usable(requests, ranked, home, budget, max_sources)
+
+  spec left = budget - requests.sum(request => request.cost)
+  prove every at, each in ranked {
+    if is_candidate(each, budget, has_hits_in_reach(ranked, budget)) {
+      is_filled(each, results_from(requests, each), left)
+        or (requests.size == max_sources
+          and every i in at..ranked.size { not is_asked(requests, ranked[i]) })
+    }
+  } by {
+    filled_or_crowded_out(requests, ranked, budget, max_sources, at)
+  }
+}
+
+// `requests` are those that were `shared_out` among the `others`, and the home source's `request`.
+proof fn home_is_added(
+  requests: [Request],
+  shared_out: [Request],
+  request: Request,
+  ranked: [Prospect],
+  others: [Prospect],
+  at: Int,
+  budget: Count,
+  rest: Count,
+  max_sources: PositiveCount,
+) {
+  require 0 <= at < ranked.size, is_without_home(others, ranked, at), rest <= budget
+  require ranked.all_distinct(prospect => prospect.source)
+
+  spec home = ranked[at]
+  spec left = budget - requests.sum(each => each.cost)
+
+  require is_permutation(requests, shared_out + [request]), is_allowed(request, home)
+  require keeps_to_limits(shared_out, others, rest, max_sources - 1)
+  require leaves_nothing_usable(shared_out, others, home.source, rest, max_sources - 1)
+  require 0 <= left <= rest - shared_out.sum(each => each.cost)
+  require if is_candidate(home, budget, has_hits_in_reach(ranked, budget)) {
+    home.terms.cost_per_result == 0 or is_filled(home, request.results, left)
+  }
+
+  claim keeps_to_limits(requests, ranked, budget, max_sources)
+  claim leaves_nothing_usable(requests, ranked, home.source, budget, max_sources)
+  claim results_from(requests, home) == request.results
+
+  prove not is_asked(shared_out, home)
+  prove results_from(requests, home) == request.results and is_asked(requests, home)
+  prove every i, each in ranked {
+    if i != at {
+      results_from(requests, each) == results_from(shared_out, each)
+        and is_asked(requests, each) == is_asked(shared_out, each)
+    }
+  }
+
+  // A source that's eligible for the whole budget is eligible for the rest, or else can't be paid.
+  prove if has_hits_in_reach(others, rest) { has_hits_in_reach(ranked, budget) }
+  prove every i, each in ranked {
+    if i != at and not is_in_reach(each, rest) { results_from(shared_out, each) == 0 }
+  } by {
+    out_of_reach_gets_nothing(shared_out, others, rest, max_sources - 1, i)
+  }
+}
+
+proof fn out_of_reach_gets_nothing(
+  requests: [Request],
+  ranked: [Prospect],
+  budget: Count,
+  max_sources: Count,
+  at: Int,
+) {
+  require ranked.all_distinct(prospect => prospect.source)
+  require keeps_to_limits(requests, ranked, budget, max_sources)
+  require 0 <= at < ranked.size, not is_in_reach(ranked[at], budget)
+
+  claim results_from(requests, ranked[at]) == 0
+
+  prove every request in requests { request.cost <= budget }
+  prove every request in requests {
+    if request.source == ranked[at].source { is_allowed(request, ranked[at]) }
+  }
+
+  prove not is_asked(requests, ranked[at])
+}

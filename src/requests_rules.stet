@@ -188,6 +188,45 @@ spec fn has_first_page(home: Prospect, results: Int, budget: Int) -> Bool {
   results >= min(10, useful_results(home)) or home.terms.charge(results + 1) > budget
 }
 
+// What's left of the budget couldn't buy another useful result from any eligible source, unless the
+// places all went to higher ones and to the home source. That one may go without free results.
+pub spec fn leaves_nothing_usable(
+  requests: [Request],
+  ranked: [Prospect],
+  home: Str,
+  budget: Int,
+  max_sources: Count,
+) -> Bool {
+  left = budget - requests.sum(request => request.cost)
+  every at, each in ranked {
+    if is_candidate(each, budget, has_hits_in_reach(ranked, budget)) {
+      is_filled(each, results_from(requests, each), left)
+        or if is_asked(requests, each) {
+          each.source == home and each.terms.cost_per_result == 0
+        } else {
+          requests.size == max_sources and asks_only_home_below(requests, ranked, home, at)
+        }
+    }
+  }
+}
+
+spec fn asks_only_home_below(requests: [Request], ranked: [Prospect], home: Str, at: Int) -> Bool {
+  every i, each in ranked {
+    if i > at and is_asked(requests, each) { each.source == home }
+  }
+}
+
+// The two rankings only differ in that the source at `at` is unavailable in `others`.
+spec fn is_without_home(others: [Prospect], ranked: [Prospect], at: Int) -> Bool {
+  others.size == ranked.size and every i, each in ranked {
+    if i == at {
+      others[i].source == each.source and not others[i].is_available
+    } else {
+      others[i] == each
+    }
+  }
+}
+
 spec fn is_asked(requests: [Request], prospect: Prospect) -> Bool {
   requests.any(request => request.source == prospect.source)
 }
