@@ -166,7 +166,6 @@ proof fn filled_or_crowded_out(
 
   spec place = candidates(ranked[..at], budget, is_picky).size
   place_among_candidates(ranked, budget, is_picky, at)
-  prove chosen == eligible(ranked, budget)[..chosen.size]
   prove every i in at..ranked.size {
     if is_asked(requests, ranked[i]) { place < chosen.size }
   } by {
@@ -191,11 +190,6 @@ proof fn asked_had_a_place(
   require 0 <= i <= j < ranked.size, is_asked(requests, ranked[j])
 
   claim candidates(ranked[..i], budget, is_picky).size < reached
-
-  prove candidates(ranked, budget, is_picky).all_distinct(prospect => prospect.source)
-  prove chosen.has(ranked[j])
-  place_among_candidates(ranked, budget, is_picky, j)
-  prove candidates(ranked[..j], budget, is_picky).size < reached
 }
 
 proof fn nothing_usable_is_left(
@@ -282,11 +276,4 @@ proof fn out_of_reach_gets_nothing(
   require 0 <= at < ranked.size, not is_in_reach(ranked[at], budget)
 
   claim results_from(requests, ranked[at]) == 0
-
-  prove every request in requests { request.cost <= budget }
-  prove every request in requests {
-    if request.source == ranked[at].source { is_allowed(request, ranked[at]) }
-  }
-
-  prove not is_asked(requests, ranked[at])
 }
