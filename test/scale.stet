@@ -1,6 +1,6 @@
 // Runs a portal of 500 archives, each sampled three times, and checks how good its choices are
-// against the archives' true contents. It also plans sampling for far more archives than that. It
-// prints how long each part takes.
+// against the archives' true contents. It also plans sampling, and a search with a home source, for
+// far more archives than that. It prints how long each part takes.
 
 import bytes
 import random
@@ -11,6 +11,7 @@ const topic_count = 100
 const sample_size = 100
 const words_per_document = 100
 const archives_to_ask = 5
+const thin_count = 100_000
 
 // Half of an archive's documents are on its main topic, and the rest are on any.
 data Archive { size: Int, main_topic: Int }
@@ -65,7 +66,9 @@ fn main() {
   check_choices(loaded, archives)
 
   _ = time_sampling(loaded, "these archives")
-  check_largest_sampling()
+  var largest = thin_archives()
+  check_largest_sampling(largest)
+  check_largest_home(edit largest)
 }
 
 // The chosen archives have to hold 90% as many answers as the best possible choice.
@@ -90,18 +93,36 @@ fn time_plan(catalog: Catalog, label: Str, query: Query, budget: Int) {
 }
 
 // Every archive is thin enough for ten samples, which makes the most work.
-fn check_largest_sampling() {
-  count = 100_000
+fn thin_archives() -> Catalog {
   var rng = random.new(2), catalog = Catalog()
-  for at in 0..count {
+  for at in 0..thin_count {
     catalog.add_source("{at}", Terms { cost_per_query: 10, cost_per_result: 1, max_results: 50 })
     catalog.set_size("{at}", 1000 + rng.below(1_000_000))
     catalog.add_sample("{at}", [Document { id: "1", text: "flood" }])
   }
 
-  found = time_sampling(catalog, "{count} thin archives").cost
-  expected = count * 10 * 120
+  catalog
+}
+
+fn check_largest_sampling(catalog: Catalog) {
+  found = time_sampling(catalog, "{thin_count} thin archives").cost
+  expected = thin_count * 10 * 120
   if found != expected { fail WrongCost { found, expected } }
+}
+
+// Every archive is asked, and the home source has no hits, so the budget is divided twice.
+fn check_largest_home(edit catalog: Catalog) {
+  catalog.add_source("home", Terms { cost_per_query: 10, cost_per_result: 1 })
+  catalog.set_size("home", 1000)
+  catalog.add_sample("home", [Document { id: "1", text: "harvest" }])
+  query = Query("flood")
+  time_plan(catalog, "no home source", query, Int.max_value())
+
+  start = Clock.monotonic()
+  plan = catalog.plan_with_home(query, Int.max_value(), "home")
+  Console.print("a home source: {plan.requests.size} requests in {Clock.monotonic() - start}")
+  expected = thin_count * 60 + 20
+  if plan.cost != expected { fail WrongCost { found: plan.cost, expected } }
 }
 
 fn time_sampling(catalog: Catalog, label: Str) -> SamplingPlan {
