@@ -28,6 +28,7 @@
     already have samples, could pay for what it needs.
 13. Naming a home source changes nothing in the ranking, the list of misleading samples or the catalog.
 14. Naming a source as home never gets it fewer results than it would have had.
+15. A program that imports the package can be released, whichever of its calls it uses.
 
 ## Other rules
 ### Words

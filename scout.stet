@@ -266,21 +266,24 @@ pub fn Catalog.plan_with_home(
     }
   }
 
-  spec plain = @plan(query, budget, max_sources)
   spec limit = max_sources else @sources.size
-  claim if succeeds {
-    result.ranking == plain.ranking and result.misleading == plain.misleading
-  }
-
   claim if succeeds {
     requests.leaves_nothing_usable(result.requests, result.ranking, home, budget, limit)
   }
 
-  claim every each in plain.ranking {
-    if succeeds and each.source == home {
-      requests.serves_the_home(result.requests, plain.requests, each, budget, limit)
-        and requests.results_from(result.requests, each)
-          >= requests.results_from(plain.requests, each)
+  // `plan` is proved to return, so `returns` leaves no case out. An importer's release needs it,
+  // since it can't take for granted that code with a `proved require` in it returns.
+  claim if succeeds and @plan(query, budget, max_sources) returns plain {
+    result.ranking == plain.ranking and result.misleading == plain.misleading
+  }
+
+  claim if succeeds and @plan(query, budget, max_sources) returns plain {
+    every each in plain.ranking {
+      if each.source == home {
+        requests.serves_the_home(result.requests, plain.requests, each, budget, limit)
+          and requests.results_from(result.requests, each)
+            >= requests.results_from(plain.requests, each)
+      }
     }
   }
 

@@ -58,8 +58,7 @@ fn Sample.keep(edit self, document: Document) {
 
 // The number of sampled documents that match the query.
 pub fn Sample.hits(self, query: Query) -> Size {
-  claim result
-    == range_list(0, @entries.size).count(at => is_hit(@entries.value_at(at).text, query))
+  claim result == @true_hits(query)
 
   @index.count(query, proof_only(@entries.size))
 }
@@ -94,6 +93,12 @@ pub spec fn Sample.is_pool_of(self, earlier: Sample, documents: [Document]) -> B
       @entries.get(id) == earlier.entries.get(id)
     }
   }
+}
+
+// Claims use this and not `hits`, which leads to a `proved require`. An importer's release can't
+// get past a spec function that calls such code.
+pub spec fn Sample.true_hits(self, query: Query) -> Int {
+  range_list(0, @entries.size).count(at => is_hit(@entries.value_at(at).text, query))
 }
 
 spec fn is_hit(text: Text, query: Query) -> Bool {

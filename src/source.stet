@@ -47,7 +47,7 @@ pub spec fn Source.is_described_by(self, prospect: Prospect, query: Query) -> Bo
     and match prospect.forecast {
       :unknown => @sample.size() == 0
       :estimated(estimate) =>
-        estimate.sampled == @sample.size() > 0 and estimate.hits == @sample.hits(query)
+        estimate.sampled == @sample.size() > 0 and estimate.hits == @sample.true_hits(query)
     }
 }
 
@@ -60,7 +60,7 @@ pub spec fn Source.is_untried(self) -> Bool {
 pub spec fn Source.is_after_report(self, earlier: Source, query: Query, outcome: Outcome) -> Bool {
   if earlier.sample.size() == 0 { return identical(self, earlier) }
   documents = earlier.size().documents() else return false
-  hits = earlier.sample.hits(query)
+  hits = earlier.sample.true_hits(query)
   answers = (hits * documents).ceil_div(earlier.sample.size())
   limited = outcome.limited_to(earlier.terms.max_results)
   identical(self, Source { ..earlier, track_record: @track_record })
