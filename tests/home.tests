@@ -148,11 +148,51 @@ test "a home source gets the budget that its first page leaves the others unable
   catalog.set_terms("a", Terms { ..usual, cost_per_query: 35 })
   expect catalog.plan(Query("flood"), 50).asked() == "a=3 b=2 for 50"
 
-  // With a out of reach, and b as if it couldn't be asked, h is considered though it has no hits.
-  expect catalog.asked(50, "b") == "b=10 h=20 for 50"
+  // The page puts a out of reach, and h has no hits.
+  expect catalog.asked(50, "b") == "b=40 for 50"
 
   catalog.remove_source("h")
   expect catalog.asked(50, "b") == "b=40 for 50"
+}
+
+// Once h has its first page, a budget of 100 can't pay for a.
+fn archives_with_a_costly_best() -> Catalog {
+  var catalog = archives()
+  catalog.set_terms("a", Terms { ..usual, cost_per_query: 85 })
+  catalog.set_hits("b", 0)
+  catalog.set_hits("h", 20)
+  catalog
+}
+
+test "a home source doesn't send the budget to a source with no hits" {
+  var catalog = archives_with_a_costly_best()
+  expect catalog.plan(Query("flood"), 100).asked() == "a=1 h=4 for 100"
+  expect catalog.asked(100, "h") == "h=50 for 60"
+
+  catalog.forget_samples("h")
+  expect catalog.asked(100, "h") == "h=50 for 60"
+
+  catalog.set_hits("h", 0)
+  expect catalog.asked(100, "h") == "h=10 for 20"
+}
+
+test "beside a home source, unknown sources are still asked, and all are if none has hits" {
+  var catalog = archives_with_a_costly_best()
+  expect catalog.plan_with_home(Query("comet"), 100, "h").asked() == "b=40 h=40 for 100"
+
+  catalog.forget_samples("b")
+  expect catalog.asked(100, "h") == "b=50 h=30 for 100"
+}
+
+test "unknown sources are weighed by expected answers when the page puts all hits out of reach" {
+  var catalog = archives_with_a_costly_best()
+  catalog.set_hits("h", 0)
+  catalog.forget_samples("b")
+  catalog.add_source("c", usual)
+  catalog.set_size("c", 500)
+
+  // They're expected to hold 1,500 and 500, so they share 80 in that proportion.
+  expect catalog.asked(100, "h") == "b=50 c=10 h=10 for 100"
 }
 
 test "a home source that max_sources would have left out gets spare budget, up to its limits" {
