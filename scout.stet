@@ -266,6 +266,10 @@ pub fn Catalog.plan_with_home(
     }
   }
 
+  claim if succeeds {
+    requests.asks_only_the_eligible(result.requests, result.ranking, home, budget)
+  }
+
   spec limit = max_sources else @sources.size
   claim if succeeds {
     requests.leaves_nothing_usable(result.requests, result.ranking, home, budget, limit)

@@ -188,6 +188,22 @@ spec fn has_first_page(home: Prospect, results: Int, budget: Int) -> Bool {
   results >= min(10, useful_results(home)) or home.terms.charge(results + 1) > budget
 }
 
+// While a source that could be asked has hits, none is asked whose sample has none, apart from the
+// home source for its first page.
+pub spec fn asks_only_the_eligible(
+  requests: [Request],
+  ranked: [Prospect],
+  home: Str,
+  budget: Int,
+) -> Bool {
+  every each in ranked {
+    if is_asked(requests, each)
+        and not is_candidate(each, budget, has_hits_in_reach(ranked, budget)) {
+      each.source == home and results_from(requests, each) <= 10
+    }
+  }
+}
+
 // What's left of the budget couldn't buy another useful result from any eligible source, unless the
 // places all went to higher ones and to the home source. That one may go without free results.
 pub spec fn leaves_nothing_usable(

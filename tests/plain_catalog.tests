@@ -111,10 +111,26 @@ pub fn ranking(archives: [Archive], query: Query) -> List<Archive> {
     .sorted_by(archive => -archive.weight(archives, query))
 }
 
+fn in_reach(ranked: [Archive], budget: Int) -> List<Archive> {
+  ranked.filter(archive => archive.is_available and plain_shares.cost(archive.terms, 1) <= budget)
+}
+
+fn could_ask_for_hits(ranked: [Archive], query: Query, budget: Int) -> Bool {
+  in_reach(ranked, budget).any(archive => archive.estimate(query) is some(found) and found.hits > 0)
+}
+
 pub fn requests(ranked: [Archive], query: Query, budget: Int, max_sources: Int?) -> List<Request> {
-  var eligible =
-    ranked.filter(archive => archive.is_available and plain_shares.cost(archive.terms, 1) <= budget)
-  has_hits = eligible.any(archive => archive.estimate(query) is some(found) and found.hits > 0)
+  divide(ranked, query, budget, max_sources, could_ask_for_hits(ranked, query, budget))
+}
+
+fn divide(
+  ranked: [Archive],
+  query: Query,
+  budget: Int,
+  max_sources: Int?,
+  has_hits: Bool,
+) -> List<Request> {
+  var eligible = in_reach(ranked, budget)
   if has_hits {
     eligible.retain(archive => archive.estimate(query)?.hits != 0)
   }
@@ -166,7 +182,8 @@ pub fn requests_with_home(
   usual_results = usual.first_where(request => request.source == home.name)?.results else 0
   if usual_results >= results or not home.is_available or max_sources == 0 { return usual }
 
-  var made = requests(
+  has_hits = could_ask_for_hits(ranked, query, budget)
+  var made = divide(
     ranked.map(each => Archive {
       ..each,
       is_available: each.is_available and each.name != home.name,
@@ -174,14 +191,10 @@ pub fn requests_with_home(
     query,
     budget - plain_shares.cost(home.terms, results),
     max_sources.map(places => places - 1),
+    has_hits,
   )
 
-  is_considered = home.estimate(query)?.hits != 0 or ranked.all(archive => {
-    not archive.is_available
-      or plain_shares.cost(archive.terms, 1) > budget
-      or (archive.estimate(query)?.hits else 0) == 0
-  })
-
+  is_considered = home.estimate(query)?.hits != 0 or not has_hits
   left = budget - made.sum(request => request.cost)
   if is_considered and home.terms.cost_per_result > 0 {
     while results < home.most_results(query)
