@@ -29,6 +29,8 @@
 13. Naming a home source changes nothing in the ranking, the list of misleading samples or the catalog.
 14. Naming a source as home never gets it fewer results than it would have had.
 15. A program that imports the package can be released, whichever of its calls it uses.
+16. While a source that could be asked has hits, naming a home source never gets another source asked
+    whose sample has none.
 
 ## Other rules
 ### Words
@@ -80,8 +82,11 @@
   limits on one request, above, or the whole budget allow fewer.
 - If the usual plan asks it for that many, or it's unavailable, or `max_sources` is 0, that's the plan.
 - Otherwise it's asked for its first page, whatever its rank or hits, at its own prices and in one of the
-  places. The others share the remaining budget and places as if it were unavailable. So its hits still
-  count in the mean for unknown sources, but don't keep sources with no hits from being considered.
+  places. The others share the remaining budget and places. Its hits still count in the mean for
+  unknown sources.
+- Whether any source that could be asked has hits is decided as in the usual plan: with the whole budget,
+  and with the home source counted. If so, the others are weighed by their expected answers, and none
+  whose sample has no hits is considered, even if that leaves budget unspent.
 - What the others leave then buys it more results, if it charges for each and would have been considered
   but for `max_sources`. Requests are still in order of rank.
 

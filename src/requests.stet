@@ -36,23 +36,43 @@ pub fn choose(ranked: [Prospect], budget: Count, max_sources: Count) -> List<Req
 
   claim result.is_empty() == (max_sources == 0 or not ranked.any(each => is_in_reach(each, budget)))
 
-  // A small sample misses most rare topics. So if none has a hit, there's nothing to weigh the
-  // sources by, but that's no reason to ask nobody.
-  is_blind = not can_ask_any_with_hits(ranked, budget)
-  chosen = shortlist(ranked, budget, is_blind)
-  typical = typical_answers(ranked)
-  bids = chosen.map(each => bid(each, if is_blind { 1 } else { each.weight(typical) }))
-  prove every at, each in chosen { bids[at].weight == worth(each, ranked, budget) }
-  requests = fund(chosen, bids, budget, max_sources)
+  requests = spend(ranked, budget, max_sources, is_blind: not can_ask_any_with_hits(ranked, budget))
   proof ranking_is_served(requests, ranked, budget, max_sources)
   requests
 }
 
+// A small sample misses most rare topics. So if none has a hit, the plan `is_blind`: there's
+// nothing to weigh the sources by, but that's no reason to ask nobody.
+fn spend(ranked: [Prospect], budget: Count, max_sources: Count, is_blind: Bool) -> List<Request> {
+  proved require ranked.all_distinct(prospect => prospect.source)
+  proved require is_by_expected_answers(ranked, mean_answers(ranked))
+
+  claim keeps_to_limits(result, ranked, budget, max_sources)
+
+  spec all = candidates(ranked, budget, not is_blind)
+  spec first = considered(all, max_sources)
+  spec listed = placed(result, all, max_sources)
+  claim listed.size >= first.size and result.is_empty() == first.is_empty()
+  claim fills(result, listed, budget)
+  claim follows_ranking(result, listed)
+  claim puts_the_unknown_first(result, listed, budget)
+  claim if is_blind == not has_hits_in_reach(ranked, budget) {
+    serves_the_best(result, first, first.map(each => worth(each, ranked, budget)))
+  }
+
+  chosen = shortlist(ranked, budget, is_blind)
+  typical = typical_answers(ranked)
+  bids = chosen.map(each => bid(each, if is_blind { 1 } else { each.weight(typical) }))
+  prove if is_blind == not has_hits_in_reach(ranked, budget) {
+    every at, each in chosen { bids[at].weight == worth(each, ranked, budget) }
+  }
+
+  fund(chosen, bids, budget, max_sources)
+}
+
 // The sources that can be asked. Those with no hits are only wanted if `is_blind`.
 fn shortlist(ranked: [Prospect], budget: Count, is_blind: Bool) -> List<Prospect> {
-  proved require is_blind == not has_hits_in_reach(ranked, budget)
-
-  claim result == eligible(ranked, budget)
+  claim result == candidates(ranked, budget, not is_blind)
   claim if is_by_expected_answers(ranked, mean_answers(ranked)) {
     is_by_expected_answers(result, mean_answers(ranked))
   }

@@ -19,10 +19,12 @@ pub fn with_home(
 
   claim keeps_to_limits(result, ranked, budget, max_sources)
   claim leaves_nothing_usable(result, ranked, ranked[at].source, budget, max_sources)
+  claim asks_only_the_eligible(result, ranked, ranked[at].source, budget)
   claim serves_the_home(result, usual, ranked[at], budget, max_sources)
 
   home = ranked[at]
-  proof nothing_usable_is_left(usual, ranked, home.source, budget, max_sources)
+  spec is_picky = has_hits_in_reach(ranked, budget)
+  proof nothing_usable_is_left(usual, ranked, home.source, budget, max_sources, is_picky)
   if max_sources == 0 or not can_ask(home, budget) { return copy usual }
 
   page = first_page(home, budget)
@@ -38,7 +40,7 @@ pub fn with_home(
 fn first_page(home: Prospect, budget: Count) -> PositiveCount {
   proved require is_in_reach(home, budget)
 
-  claim result <= useful_results(home) and home.terms.charge(result) <= budget
+  claim result <= min(page_size, useful_results(home)) and home.terms.charge(result) <= budget
   claim every results: Int { has_first_page(home, results, budget) == (results >= result) }
 
   min(page_size, most_results(home, budget))
@@ -55,18 +57,22 @@ fn make_room(
   proved require at < ranked.size and ranked.all_distinct(prospect => prospect.source)
   proved require is_by_expected_answers(ranked, mean_answers(ranked))
   proved require ranked[at].is_available and ranked[at].terms.charge(page) <= budget
-  proved require page <= useful_results(ranked[at])
+  proved require page <= min(page_size, useful_results(ranked[at]))
 
   claim keeps_to_limits(result, ranked, budget, max_sources)
   claim leaves_nothing_usable(result, ranked, ranked[at].source, budget, max_sources)
+  claim asks_only_the_eligible(result, ranked, ranked[at].source, budget)
   claim page <= results_from(result, ranked[at]) <= useful_results(ranked[at])
 
   home = ranked[at]
   rest = budget - Int(home.terms.cost(page))
   others = without_home(ranked, at)
-  var requests = choose(others, rest, max_sources - 1)
-  proof nothing_usable_is_left(requests, others, home.source, rest, max_sources - 1)
-  results = if takes_spare_budget(home, ranked, budget) {
+
+  // This goes by the whole budget and every source, as in the usual plan.
+  is_blind = not can_ask_any_with_hits(ranked, budget)
+  var requests = spend(others, rest, max_sources - 1, is_blind)
+  proof nothing_usable_is_left(requests, others, home.source, rest, max_sources - 1, not is_blind)
+  results = if takes_spare_budget(home, is_blind) {
     most_results(home, budget - requests.sum(request => request.cost))
   } else {
     page
@@ -92,8 +98,8 @@ fn most_results(prospect: Prospect, budget: Count) -> Count {
 
 // Budget mustn't be left unspent while a source that's considered could use it. That's the only
 // reason to go beyond the first page, and results that are free use none.
-fn takes_spare_budget(home: Prospect, ranked: [Prospect], budget: Count) -> Bool {
-  home.terms.cost_per_result > 0 and (hits(home) != 0 or not can_ask_any_with_hits(ranked, budget))
+fn takes_spare_budget(home: Prospect, is_blind: Bool) -> Bool {
+  home.terms.cost_per_result > 0 and (is_blind or hits(home) != 0)
 }
 
 // The home source stays in the ranking, since unknown sources are weighed by the mean of them all.

@@ -150,10 +150,10 @@ proof fn filled_or_crowded_out(
   ranked: [Prospect],
   budget: Count,
   max_sources: Count,
+  is_picky: Bool,
   at: Int,
 ) {
-  spec is_picky = has_hits_in_reach(ranked, budget)
-  spec chosen = placed(requests, eligible(ranked, budget), max_sources)
+  spec chosen = placed(requests, candidates(ranked, budget, is_picky), max_sources)
 
   require ranked.all_distinct(prospect => prospect.source)
   require fills(requests, chosen, budget), requests.size <= max_sources
@@ -169,7 +169,7 @@ proof fn filled_or_crowded_out(
   prove every i in at..ranked.size {
     if is_asked(requests, ranked[i]) { place < chosen.size }
   } by {
-    asked_had_a_place(requests, ranked, budget, chosen.size, at, i)
+    asked_had_a_place(requests, ranked, budget, is_picky, chosen.size, at, i)
   }
 }
 
@@ -177,14 +177,14 @@ proof fn asked_had_a_place(
   requests: [Request],
   ranked: [Prospect],
   budget: Count,
+  is_picky: Bool,
   reached: Int,
   i: Int,
   j: Int,
 ) {
-  require 0 <= reached <= eligible(ranked, budget).size
+  require 0 <= reached <= candidates(ranked, budget, is_picky).size
 
-  spec chosen = eligible(ranked, budget)[..reached]
-  spec is_picky = has_hits_in_reach(ranked, budget)
+  spec chosen = candidates(ranked, budget, is_picky)[..reached]
 
   require ranked.all_distinct(prospect => prospect.source), fills(requests, chosen, budget)
   require 0 <= i <= j < ranked.size, is_asked(requests, ranked[j])
@@ -198,21 +198,29 @@ proof fn nothing_usable_is_left(
   home: Str,
   budget: Count,
   max_sources: Count,
+  is_picky: Bool,
 ) {
   require ranked.all_distinct(prospect => prospect.source), requests.size <= max_sources
-  require fills(requests, placed(requests, eligible(ranked, budget), max_sources), budget)
+  require fills(
+    requests,
+    placed(requests, candidates(ranked, budget, is_picky), max_sources),
+    budget,
+  )
 
-  claim leaves_nothing_usable(requests, ranked, home, budget, max_sources)
+  claim fills_the_candidates(requests, ranked, home, budget, max_sources, is_picky)
+  claim every each in ranked {
+    if is_asked(requests, each) { is_candidate(each, budget, is_picky) }
+  }
 
   spec left = budget - requests.sum(request => request.cost)
   prove every at, each in ranked {
-    if is_candidate(each, budget, has_hits_in_reach(ranked, budget)) {
+    if is_candidate(each, budget, is_picky) {
       is_filled(each, results_from(requests, each), left)
         or (requests.size == max_sources
           and every i in at..ranked.size { not is_asked(requests, ranked[i]) })
     }
   } by {
-    filled_or_crowded_out(requests, ranked, budget, max_sources, at)
+    filled_or_crowded_out(requests, ranked, budget, max_sources, is_picky, at)
   }
 }
 
@@ -232,18 +240,26 @@ proof fn home_is_added(
   require ranked.all_distinct(prospect => prospect.source)
 
   spec home = ranked[at]
+  spec is_picky = has_hits_in_reach(ranked, budget)
   spec left = budget - requests.sum(each => each.cost)
 
   require is_permutation(requests, shared_out + [request]), is_allowed(request, home)
   require keeps_to_limits(shared_out, others, rest, max_sources - 1)
-  require leaves_nothing_usable(shared_out, others, home.source, rest, max_sources - 1)
+  require fills_the_candidates(shared_out, others, home.source, rest, max_sources - 1, is_picky)
+  require every each in others {
+    if is_asked(shared_out, each) { is_candidate(each, rest, is_picky) }
+  }
+
   require 0 <= left <= rest - shared_out.sum(each => each.cost)
-  require if is_candidate(home, budget, has_hits_in_reach(ranked, budget)) {
+  require if is_candidate(home, budget, is_picky) {
     home.terms.cost_per_result == 0 or is_filled(home, request.results, left)
+  } else {
+    request.results <= 10
   }
 
   claim keeps_to_limits(requests, ranked, budget, max_sources)
   claim leaves_nothing_usable(requests, ranked, home.source, budget, max_sources)
+  claim asks_only_the_eligible(requests, ranked, home.source, budget)
   claim results_from(requests, home) == request.results
 
   prove not is_asked(shared_out, home)
@@ -255,8 +271,7 @@ proof fn home_is_added(
     }
   }
 
-  // A source that's eligible for the whole budget is eligible for the rest, or else can't be paid.
-  prove if has_hits_in_reach(others, rest) { has_hits_in_reach(ranked, budget) }
+  // A source that's a candidate for the whole budget is one for the rest, or else can't be paid.
   prove every i, each in ranked {
     if i != at and not is_in_reach(each, rest) { results_from(shared_out, each) == 0 }
   } by {

@@ -213,9 +213,27 @@ pub spec fn leaves_nothing_usable(
   budget: Int,
   max_sources: Count,
 ) -> Bool {
+  fills_the_candidates(
+    requests,
+    ranked,
+    home,
+    budget,
+    max_sources,
+    has_hits_in_reach(ranked, budget),
+  )
+}
+
+spec fn fills_the_candidates(
+  requests: [Request],
+  ranked: [Prospect],
+  home: Str,
+  budget: Int,
+  max_sources: Count,
+  is_picky: Bool,
+) -> Bool {
   left = budget - requests.sum(request => request.cost)
   every at, each in ranked {
-    if is_candidate(each, budget, has_hits_in_reach(ranked, budget)) {
+    if is_candidate(each, budget, is_picky) {
       is_filled(each, results_from(requests, each), left)
         or if is_asked(requests, each) {
           each.source == home and each.terms.cost_per_result == 0
