@@ -28,6 +28,15 @@ test "a symbol or a fraction isn't part of the word beside it" {
   expect split("№5") == ["no", "5"]
 }
 
+test "nor is a sign that Unicode calls a letter" {
+  expect split("The Prophetﷺ said") == split("The Prophet ﷺ said")
+  expect split("Allahﷻ") == ["allah"] + split("جل جلاله")
+  expect split("محمدﷺ").first() == "محمد"
+  expect split(each("ℹFlood warning", "ℹ\u{fe0f}Flood warning")) == ["i", "flood", "warning"]
+}
+
+test "a ligature stays in its word" { expect split("عبدﷲ") == split("عبدالله") }
+
 test "a raised or lowered digit is a digit" { expect split("CO₂ m³") == ["co2", "m3"] }
 
 test "a vowel sign stays in its word" { expect split("हिन्दी भाषा").size == 2 }
