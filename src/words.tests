@@ -79,6 +79,19 @@ test "no symbol, punctuation, space or fraction hides the words on either side o
   }
 }
 
+test "a letter is part of the word around it, unless it's an emoji or spells out a phrase" {
+  emoji = characters("Emoji")
+  for c in characters("Letter") {
+    spelled = unicode.nfkc("{c}")
+    words = split("river{c}flood")
+    if emoji.has(c) or split(spelled).size > 1 and spelled.contains(" ") {
+      expect words == ["river"] + split(spelled) + ["flood"]
+    } else {
+      expect words == split("river{spelled}flood")
+    }
+  }
+}
+
 test "every letter or numeral that Chinese or Japanese uses is apart from its neighbors" {
   for c in characters(each("scx=Han", "scx=Hiragana", "scx=Katakana")) {
     // The half-width voicing signs are marks, though Unicode calls them letters.
