@@ -39,6 +39,7 @@
   The Russian й isn't и, and vowel signs, as in Hindi, and Japanese voicing marks have to match.
 - A symbol that stands for letters or digits, such as ™ or ½, is read as those, apart from the words
   beside it. A raised or lowered digit is a digit, so CO₂ is CO2, and a footnote's ¹ joins its word.
+- The signs ℹ, U+FDFA and U+FDFB count as symbols. Other ligatures, such as ﬂ and U+FDF2, stay in their words.
 - Each Chinese or Japanese character is a word. Other scripts without spaces, such as Thai, aren't split.
 
 ### Samples and sizes

@@ -65,6 +65,7 @@ fn with_symbols_apart(text: Str) -> Text {
 
 fn is_symbol(c: Char) -> Bool {
   if c is '¹' | '²' | '³' | '⁰'..='⁹' | '₀'..='₉' { return false }  // These are digits, as in CO₂.
+  if c is '\u{fdfa}' | '\u{fdfb}' | 'ℹ' { return true }  // Unicode calls these signs letters.
   unicode.category(c) is :currency_symbol | :other_symbol | :other_number
 }
 
