@@ -50,6 +50,18 @@ test "the long vowel sign of Japanese isn't part of the word after it" {
   expect split("センター1927") == ["セ", "ン", "タ", "ー", "1927"]
 }
 
+test "a voicing mark belongs to the kana before it, however it's typed" {
+  expect split(each("ガス", "カ\u{3099}ス", "カ゛ス", "ｶﾞｽ", "ｶ゛ｽ")) == ["ガ", "ス"]
+  expect split("ハ゜ン") == ["パ", "ン"]
+  expect split("ト\u{309a}") == split("ト゜") and split("ト゜") != split("ト")
+}
+
+test "a voicing mark with no kana is ignored, or as a character of its own, ends a word" {
+  expect split("flood゛warning") == ["flood", "warning"]
+  expect split(each("flo\u{3099}od", "floﾞod")) == ["flood"]
+  expect split(each("カ ゛ス", "カ \u{3099}ス", "゛カス")) == ["カ", "ス"]
+}
+
 test "the Chinese zero is a word" { expect split("一九〇〇") == ["一", "九", "〇", "〇"] }
 
 test "the shortcut for ASCII gives the same words" (bytes: List<u8>) {

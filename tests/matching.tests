@@ -12,6 +12,14 @@ fn Catalog.add_archive(edit self, name: Str, size: Int, text: Str, count: Int) {
   }))
 }
 
+fn hits(text: Str, query: Str) -> Int {
+  var catalog = Catalog()
+  catalog.add_archive("a", 10_000, text, 30)
+  :estimated(estimate) =
+    catalog.plan(Query(query), 100).ranking[0].forecast else panic("it's sampled")
+  estimate.hits
+}
+
 test "an archive is asked for a word that its documents have beside a sign" {
   (text, word) = each(
     ("The Prophetﷺ said", "prophet"),
@@ -27,4 +35,13 @@ test "an archive is asked for a word that its documents have beside a sign" {
   expect plan.ranking[0].forecast is :estimated(estimate) and estimate.hits == 30
   expect plan.requests.map(each => "{each.source}={each.results}") == ["a=50", "b=1"]
   expect plan.cost == 71
+}
+
+expect hits("عبدﷲ", "عبدالله") == 30
+
+test "a voicing mark has to match" {
+  expect hits("カ゛ス", each("ガス", "ｶﾞｽ")) == 30 and hits("カ゛ス", "カス") == 0
+  expect hits("ハ゜ン", "パン") == 30 and hits("ハ゜ン", "ハン") == 0
+  expect hits("ト\u{309a}", "ト゜") == 30 and hits("ト\u{309a}", "ト") == 0
+  expect hits("flood゛warning", "flood") == 30
 }
