@@ -114,6 +114,39 @@ test "every letter or numeral that Chinese or Japanese uses is apart from its ne
   }
 }
 
+// Each row has one mark: combining, half-width, and as a character of its own.
+const voicing_marks = [["\u{3099}", "\u{ff9e}", "\u{309b}"], ["\u{309a}", "\u{ff9f}", "\u{309c}"]]
+
+fn kana() -> List<Char> {
+  (characters("Hiragana") + characters("Katakana")).filter(c => unicode.is_letter(c))
+}
+
+test "every kana is a different word with each voicing mark, and the same however that's typed" {
+  for c in kana() {
+    plain = split("river{c}flood")
+    voiced = voicing_marks.map(forms => split("river{c}{forms[0]}flood"))
+    expect plain != voiced[0] and plain != voiced[1] and voiced[0] != voiced[1]
+    for row, forms in voicing_marks {
+      expect voiced[row].size == plain.size and voiced[row].last() == "flood"
+      for mark in forms {
+        text = "river{c}{mark}flood"
+        expect split(text) == voiced[row] and split(unicode.nfd(text)) == voiced[row]
+      }
+    }
+  }
+}
+
+test "after any other character, a voicing mark is an accent, or by itself a space" {
+  all_kana = Set.of(kana())
+  [combining, half_width, own] = voicing_marks[each(0, 1)]
+  for c in characters(each("Latin", "Common", "Inherited", "scx=Hiragana", "scx=Katakana")) {
+    if all_kana.has(c) { continue }
+    expect split("river{c}{combining}flood") == split("river{c}flood")
+    expect split("river{c}{half_width}flood") == split("river{c}flood")
+    expect split("river{c}{own}flood") == split("river{c} flood")
+  }
+}
+
 test "every letter is the same word in either case" {
   for c in characters("Cased_Letter") {
     word = split("{c}")
