@@ -37,6 +37,9 @@
 - A good answer is a document that has all of the query's words, or any of them if the caller prefers.
 - A word is a run of letters and digits. Case and accents are ignored, and there's no stemming.
   The Russian й isn't и, and vowel signs, as in Hindi, and Japanese voicing marks have to match.
+- A voicing mark directly after a kana is part of it, however it's typed, and even if Unicode has no one
+  character for the pair. Anywhere else it's ignored, but ゛ and ゜ end a word. That includes one after
+  ー, or after another mark, unless Unicode makes that one and its kana a single character, such as ガ.
 - A symbol that stands for letters or digits, such as ™ or ½, is read as those, apart from the words
   beside it. A raised or lowered digit is a digit, so CO₂ is CO2, and a footnote's ¹ joins its word.
 - The signs ℹ, U+FDFA and U+FDFB count as symbols. Other ligatures, such as ﬂ and U+FDF2, stay in their words.

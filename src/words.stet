@@ -30,11 +30,43 @@ fn split_ascii(text: Str) -> List<Text> {
   words
 }
 
+// A kana's voicing mark would be lost as an accent or a space. So the text is read in pieces that
+// end before each such mark, and the mark is then added to the kana.
 fn split_unicode(text: Str) -> List<Text> {
+  var words = List<Text>(), piece = "", previous = Char(' ')
+  for c in text.chars {
+    if voicing_mark(c) is some(mark) and is_kana(previous) {
+      add_words(replace(edit piece, ""), edit words)
+      if edit words.last() is some(kana) { kana = unicode.nfc("{kana}{mark}") }
+
+      // To Unicode, カ and a combining mark are the same text as ガ, which is a kana too.
+      previous = unicode.compose_chars(previous, c) else c
+    } else {
+      add_with_symbols_apart(c, edit piece)
+      previous = c
+    }
+  }
+
+  add_words(piece, edit words)
+  words
+}
+
+// Returns the combining form of a voicing mark, however it was typed.
+table voicing_mark(c: Char) -> Char? {
+  '\u{3099}' or '゛' or 'ﾞ' => '\u{3099}'
+  '\u{309a}' or '゜' or 'ﾟ' => '\u{309a}'
+  else                      => none
+}
+
+fn is_kana(c: Char) -> Bool {
+  unicode.script(c) is :hiragana | :katakana and unicode.is_letter(c)
+}
+
+fn add_words(text: Str, edit words: List<Text>) {
   // `text_search.fold` only knows the case of the common alphabets. It has to come first, since
   // case folding would turn a Greek accent, the iota subscript, into a letter.
-  folded = unicode.fold_simple(text_search.fold(unicode.nfkc(with_symbols_apart(text))))
-  var words = List<Text>(), word = ""
+  folded = unicode.fold_simple(text_search.fold(unicode.nfkc(text)))
+  var word = ""
   for c in folded.chars {
     match role(c) {
       :in_word => word.push_char(c)
@@ -49,18 +81,12 @@ fn split_unicode(text: Str) -> List<Text> {
   }
 
   end_word(edit word, edit words)
-  words
 }
 
 // NFKC spells some symbols out, as in "TM" for ™ and "1/2" for ½. Without spaces around them, those
 // letters and digits would become part of the words beside them.
-fn with_symbols_apart(text: Str) -> Text {
-  var spaced = ""
-  for c in text.chars {
-    if is_symbol(c) { spaced.add(" {c} ") } else { spaced.push_char(c) }
-  }
-
-  spaced
+fn add_with_symbols_apart(c: Char, edit text: Text) {
+  if is_symbol(c) { text.add(" {c} ") } else { text.push_char(c) }
 }
 
 fn is_symbol(c: Char) -> Bool {

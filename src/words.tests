@@ -59,7 +59,8 @@ test "a voicing mark belongs to the kana before it, however it's typed" {
 test "a voicing mark with no kana is ignored, or as a character of its own, ends a word" {
   expect split("flood゛warning") == ["flood", "warning"]
   expect split(each("flo\u{3099}od", "floﾞod")) == ["flood"]
-  expect split(each("カ ゛ス", "カ \u{3099}ス", "゛カス")) == ["カ", "ス"]
+  expect split(each("カ ゛ス", "カ \u{3099}ス", "゛カス", "カ\u{ad}\u{3099}ス")) == ["カ", "ス"]
+  expect split(each("カ゛゛ス", "ｶﾞﾞｽ")) == ["ガ", "ス"]
 }
 
 test "the Chinese zero is a word" { expect split("一九〇〇") == ["一", "九", "〇", "〇"] }
