@@ -39,6 +39,39 @@ test "errors that were saved without their kind count as having come from pages"
   expect catalog.misleading().is_empty()
 }
 
+// The first version saved this too. Sources a and b have 30 hits for "ash", "elm" and "oak", and
+// any-word searches of each for "ash" and "elm" found nothing. Nor did an all-words search of b for
+// "ash". Source c has two documents, "The Prophetﷺ said" and "カ゛ス".
+const any_word_reports: [u8] = embed "any_word_reports.catalog"
+
+fn overstating(catalog: Catalog) -> List<Text> {
+  catalog.misleading().filter(each => each.bias == :overstates).map(each => each.source)
+}
+
+test "a report replaces one that the first version saved for the same word" {
+  var catalog = bytes.try_decode<Catalog>(any_word_reports) else panic("it should load")
+  catalog.report("a", Query("ash", each(:all_words, :any_word)), :total(0))
+  expect overstating(catalog) == ["b"]
+  catalog.report("a", Query("oak"), :total(0))
+  expect overstating(catalog) == ["a", "b"]
+}
+
+test "a word that the first version counted twice stays that way until it's reported again" {
+  var catalog = bytes.try_decode<Catalog>(any_word_reports) else panic("it should load")
+  catalog.report("b", Query("elm"), :total(0))
+  expect overstating(catalog) == ["b"]
+  catalog.report("b", Query("ash", each(:all_words, :any_word)), :total(0))
+  expect catalog.misleading().is_empty()
+}
+
+test "documents that the first version saved match by today's rules for words" {
+  catalog = bytes.try_decode<Catalog>(any_word_reports) else panic("it should load")
+  (text, hits) = each(("prophet", 1), ("ガス", 1), ("カス", 0))
+  forecast =
+    catalog.plan(Query(text), 100).ranking.first_where(each => each.source == "c")?.forecast
+  expect forecast is some(:estimated(estimate)) and estimate.hits == hits
+}
+
 test "bytes that are cut short are refused" {
   for size in 0..saved.size { expect bytes.try_decode<Catalog>(saved[..size]) is none }
 }
