@@ -121,7 +121,10 @@ pub fn TrackRecord.bias(self) -> Bias? {
 
 // With one word, both ways of matching are the same search.
 pub fn hash_of(query: Query) -> u64 {
-  matching: Matching = if query.words.size == 1 { :all_words } else { query.matching }
+  hash_with(query, if query.words.size == 1 { :all_words } else { query.matching })
+}
+
+fn hash_with(query: Query, matching: Matching) -> u64 {
   fnv.hash_64("{matching} {query.words.join(" ")}")
 }
 
@@ -188,7 +191,7 @@ pub spec fn TrackRecord.supports(self, bias: Bias?) -> Bool {
 }
 
 // A search only adds an error if it contradicted the `answers` that were forecast, in that
-// direction.
+// direction. Its query then counts once, whichever version saved the earlier checks.
 pub spec fn TrackRecord.is_fair_update_of(
   self,
   earlier: TrackRecord,
@@ -198,6 +201,8 @@ pub spec fn TrackRecord.is_fair_update_of(
 ) -> Bool {
   gains_at_most(@too_high, earlier.too_high, hash_of(query), is_far_below(outcome, answers))
     and gains_at_most(@too_low, earlier.too_low, hash_of(query), is_far_above(outcome, answers))
+    and has_one_matching(@too_high, query)
+    and has_one_matching(@too_low, query)
 }
 
 // With two hits or more, finding under a thirtieth of the `answers` that were forecast stands as an
@@ -224,6 +229,16 @@ spec fn gains_at_most(checks: [Check], earlier: [Check], query_hash: u64, may_ga
   errors(checks) <= errors(earlier) + Int(may_gain)
     and (every check in checks { check.query_hash == query_hash or earlier.has(check) })
     and if has_no_repeats(earlier) { has_no_repeats(checks) }
+}
+
+// A query of one word isn't remembered under a different hash for each matching.
+spec fn has_one_matching(checks: [Check], query: Query) -> Bool {
+  all_words = hash_with(query, :all_words)
+  any_word = hash_with(query, :any_word)
+  if query.words.size == 1 and all_words != any_word {
+    not checks.any(check => check.query_hash == all_words)
+      or not checks.any(check => check.query_hash == any_word)
+  }
 }
 
 spec fn errors(checks: [Check]) -> Int { checks.count(check => check.was_wrong) }

@@ -73,3 +73,89 @@ test "a truly random sample is never called misleading, over topics both rare an
     expect record.bias() is none
   }
 }
+
+fn first_version_hash(query: Query) -> u64 {
+  fnv.hash_64("{query.matching} {query.words.join(" ")}")
+}
+
+fn draw_query(edit rng: random.Rng) -> Query {
+  Query(["ash", "elm", "ash elm"][rng.below(3)], Matching.all[rng.below(2)]) catch _ {
+    panic("it has a word")
+  }
+}
+
+// The first version kept the two matchings apart. A later one may then have marked a total's error.
+fn draw_old_checks(edit rng: random.Rng, may_have_a_total: Bool) -> List<Check> {
+  var drawn = List.filled_by(rng.below(9), _ => Check {
+    query_hash: first_version_hash(draw_query(edit rng)),
+    was_wrong: rng.below(3) > 0,
+  })
+
+  if may_have_a_total and rng.below(2) == 0 {
+    drawn.push(Check {
+      query_hash: hash_of(draw_query(edit rng)),
+      was_wrong: true,
+      outlasts_pages: true,
+    })
+  }
+
+  var checks = List<Check>()
+  for latest in drawn {
+    checks.retain(check => check.query_hash != latest.query_hash)
+    checks.push(latest)
+  }
+
+  copy checks.last_items(5)
+}
+
+// Gives all of the checks for this query the hash that they'd have today.
+fn rehashed(checks: [Check], query: Query) -> List<Check> {
+  matchings = Matching.all.filter(each => query.words.size == 1 or each == query.matching)
+  hashes = matchings.map(each => fnv.hash_64("{each} {query.words.join(" ")}"))
+  checks.map(check => if hashes.has(check.query_hash) {
+    Check { ..check, query_hash: hash_of(query) }
+  } else {
+    check
+  })
+}
+
+fn as_saved_today(checks: [Check], query: Query) -> List<Check> {
+  var kept = List<Check>()
+  for latest in rehashed(checks, query) {
+    kept.retain(check => check.query_hash != latest.query_hash)
+    kept.push(latest)
+  }
+
+  kept
+}
+
+test "a report has the same effect whichever version saved its query's earlier ones" (seed: Int) {
+  var rng = random.new(seed)
+  saved = TrackRecord {
+    too_high: draw_old_checks(edit rng, may_have_a_total: true),
+    too_low: draw_old_checks(edit rng, may_have_a_total: false),
+  }
+
+  outcomes: List<Outcome> = [
+    :total(0),
+    :total(900),
+    :total(9000),
+    :page(0, 0),
+    :page(20, 0),
+    :page(20, 20),
+  ]
+  for outcome in outcomes {
+    query = draw_query(edit rng)
+    estimate = with_hits(9 * rng.below(2))
+    var upgraded = copy saved
+    var modern = TrackRecord {
+      too_high: as_saved_today(saved.too_high, query),
+      too_low: as_saved_today(saved.too_low, query),
+    }
+
+    upgraded.add(query, estimate, 10_000, outcome)
+    modern.add(query, estimate, 10_000, outcome)
+    expect rehashed(upgraded.too_high, query) == modern.too_high
+    expect rehashed(upgraded.too_low, query) == modern.too_low
+  }
+}
