@@ -31,6 +31,8 @@
 15. A program that imports the package can be released, whichever of its calls it uses.
 16. While a source that could be asked has hits, naming a home source never gets another source asked
     whose sample has none.
+17. Every catalog that an earlier version saved still loads, and its documents match by today's rules
+    for words.
 
 ## Other rules
 ### Words
@@ -138,3 +140,8 @@
 ### Saving
 - Saved bytes have no checksum, so the caller's storage has to catch damage.
 - In a catalog that was saved before totals were told apart, every error counts as a page's.
+- The first version kept a word's `:any_word` report apart from its `:all_words` one. Both count until
+  that word is reported again, which replaces both. A report that replaces nothing, such as a page that
+  agrees with a total, still leaves only the later of the two.
+- A saved report is for its query's words as they were read then. So if the rules for words have changed
+  how a query is read, as for "Kodak™" or "カ゛ス", reporting it again doesn't replace that report.

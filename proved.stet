@@ -6,7 +6,8 @@ import ./src/source { Source }
 
 // A page that shows no more than a total did never clears that total's overstatement, or changes
 // its age. `later` is the source at any time when it still remembers that error, and has the same
-// samples and size.
+// samples and size. All that the page removes is an earlier check that the first version saved for
+// the same word.
 pub fn report_total_then_page(
   take source: Source,
   edit later: Source,
@@ -27,5 +28,6 @@ pub fn report_total_then_page(
     and check.was_wrong
     and errors.has(check)
   later.report("name", query, :page(requested, good))
-  not is_remembered or later.track_record.too_high == errors
+  not is_remembered
+    or later.track_record.too_high == errors.filter(each => not each.was_kept_apart_from(query))
 }

@@ -90,20 +90,27 @@ pub fn TrackRecord.add(
   claim if outcome is :page(_, good)
       and was_too_high(estimate, documents, :total(good)) == true
       and (old @too_high).has(total_error) {
-    @too_high == old @too_high
+    @too_high == (old @too_high).filter(check => not check.was_kept_apart_from(query))
   }
 
   query_hash = hash_of(query)
+  hashes = [query_hash, earlier_hash_of(query)]
   agrees_with_a_total = outcome is :page(_, good)
     and @too_high.has(Check { query_hash, was_wrong: true, outlasts_pages: true })
     and was_too_high(estimate, documents, :total(good)) == true
-  if not agrees_with_a_total and was_too_high(estimate, documents, outcome) is some(was_wrong) {
+  if agrees_with_a_total {
+    keep_only(edit @too_high, hashes, query_hash)
+  } else if was_too_high(estimate, documents, outcome) is some(was_wrong) {
     outlasts_pages = was_wrong and outcome is :total(_)
-    remember(edit @too_high, Check { query_hash, was_wrong, outlasts_pages })
+    remember(edit @too_high, hashes, Check { query_hash, was_wrong, outlasts_pages })
+  } else {
+    keep_latest(edit @too_high, hashes)
   }
 
   if was_too_low(estimate, documents, outcome) is some(was_wrong) {
-    remember(edit @too_low, Check { query_hash, was_wrong })
+    remember(edit @too_low, hashes, Check { query_hash, was_wrong })
+  } else {
+    keep_latest(edit @too_low, hashes)
   }
 }
 
@@ -124,6 +131,19 @@ pub fn hash_of(query: Query) -> u64 {
   hash_with(query, if query.words.size == 1 { :all_words } else { query.matching })
 }
 
+// The first version kept a word's :any_word reports apart, under this hash. A hash doesn't give its
+// word back, so those can only be found when the word is reported again.
+fn earlier_hash_of(query: Query) -> u64 {
+  hash_with(query, if query.words.size == 1 { :any_word } else { query.matching })
+}
+
+// For claims: it's a check that the first version saved for this query's word, under that hash.
+pub fn Check.was_kept_apart_from(self, query: Query) -> Bool {
+  query.words.size == 1
+    and @query_hash == hash_with(query, :any_word)
+    and @query_hash != hash_of(query)
+}
+
 fn hash_with(query: Query, matching: Matching) -> u64 {
   fnv.hash_64("{matching} {query.words.join(" ")}")
 }
@@ -133,13 +153,27 @@ fn is_often_wrong(checks: [Check]) -> Bool {
 }
 
 // A query that's repeated replaces its earlier check, so one popular fluke can't condemn a sample.
-fn remember(edit checks: List<Check>, latest: Check) {
+// `hashes` are those that its checks may have been saved under.
+fn remember(edit checks: List<Check>, hashes: [u64], latest: Check) {
+  proved require hashes.has(latest.query_hash)
+
   claim gains_at_most(checks, old checks, latest.query_hash, latest.was_wrong)
   claim checks.last() == latest
 
-  checks.retain(check => check.query_hash != latest.query_hash)
+  checks.retain(check => not hashes.has(check.query_hash))
   checks.push(latest)
   if checks.size > remembered_checks { _ = checks.remove(0) }
+}
+
+// A report that brings no new check still leaves its query with no more than one.
+fn keep_latest(edit checks: List<Check>, hashes: [u64]) {
+  if checks.last_where(check => hashes.has(check.query_hash)) is some(latest) {
+    keep_only(edit checks, hashes, latest.query_hash)
+  }
+}
+
+fn keep_only(edit checks: List<Check>, hashes: [u64], kept: u64) {
+  checks.retain(check => check.query_hash == kept or not hashes.has(check.query_hash))
 }
 
 // Returns none if the outcome couldn't have shown it either way. The sample is only held to the
