@@ -1,14 +1,7 @@
 # Notes
 
 ## Open questions
-- **What should a home source get when it can't have its first page?** The ticket says that it's always
-  asked, but rules 1 and 2 come first. If the budget can't pay for the page, it gets as many results as
-  the whole budget buys, which may leave nothing for the others. If that's none, or it's unavailable, or
-  `max_sources` is 0, the plan is the usual one, and the call doesn't fail.
-- **Should a home source get more than its first page when the others leave budget unspent?** The ticket
-  gives it just the page, but rule 6 comes first. It has a place, so I count it as considered, and it
-  gets what they leave. It stays at its page where rule 6 asks for no more: if its results are free, or
-  if it's one that a plan wouldn't consider for want of hits.
+None.
 
 ## Rules that must always hold
 1. A plan never costs me more than my budget.
@@ -86,7 +79,8 @@
 ### A home source
 - A plan may name one home source, for that plan alone. Its first page is 10 results, or fewer if the
   limits on one request, above, or the whole budget allow fewer.
-- If the usual plan asks it for that many, or it's unavailable, or `max_sources` is 0, that's the plan.
+- If the usual plan asks it for that many, or it's unavailable, or the budget can't buy a result from it,
+  or `max_sources` is 0, that's the plan.
 - Otherwise it's asked for its first page, whatever its rank or hits, at its own prices and in one of the
   places. The others share the remaining budget and places. Its hits still count in the mean for
   unknown sources.
