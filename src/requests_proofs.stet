@@ -262,7 +262,6 @@ proof fn home_is_added(
   claim asks_only_the_eligible(requests, ranked, home.source, budget)
   claim results_from(requests, home) == request.results
 
-  prove not is_asked(shared_out, home)
   prove results_from(requests, home) == request.results and is_asked(requests, home)
   prove every i, each in ranked {
     if i != at {
@@ -274,21 +273,5 @@ proof fn home_is_added(
   // A source that's a candidate for the whole budget is one for the rest, or else can't be paid.
   prove every i, each in ranked {
     if i != at and not is_in_reach(each, rest) { results_from(shared_out, each) == 0 }
-  } by {
-    out_of_reach_gets_nothing(shared_out, others, rest, max_sources - 1, i)
   }
-}
-
-proof fn out_of_reach_gets_nothing(
-  requests: [Request],
-  ranked: [Prospect],
-  budget: Count,
-  max_sources: Count,
-  at: Int,
-) {
-  require ranked.all_distinct(prospect => prospect.source)
-  require keeps_to_limits(requests, ranked, budget, max_sources)
-  require 0 <= at < ranked.size, not is_in_reach(ranked[at], budget)
-
-  claim results_from(requests, ranked[at]) == 0
 }

@@ -200,5 +200,4 @@ proof fn place_is_passed_on(
   prove spent_on_the_rest(bids + [next], results + [count], favored)
     == spent_on_the_rest(bids, results, favored)
       + if bids.size < favored { 0 } else { next.terms.charge(count) }
-  prove if bids.size < favored { spent_on_the_rest(bids, results, favored) == 0 }
 }
