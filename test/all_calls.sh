@@ -1,0 +1,13 @@
+#!/bin/sh
+# A program that makes every call can be released.
+. test/calls.sh
+
+write_main "$calls"
+expect_release '["a"]
+stated(1)
+1
+1
+0
+0
+false
+true'
