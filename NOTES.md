@@ -1,7 +1,10 @@
 # Notes
 
 ## Open questions
-None.
+- **Should a report replace an old one whose query is now read as other words?** A catalog only keeps a
+  hash of the words as they were read then. So where the rules for words have since changed, as for
+  "Kodak™", "カ゛ス" or Coptic capitals, I count the old report as another query's. It stays until it's
+  no longer among the last five. Finding it would mean keeping every earlier way of splitting text.
 
 ## Rules that must always hold
 1. A plan never costs me more than my budget.
@@ -137,5 +140,3 @@ None.
 - The first version kept a word's `:any_word` report apart from its `:all_words` one. Both count until
   that word is reported again, which replaces both. A report that replaces nothing, such as a page that
   agrees with a total, still leaves only the later of the two.
-- A saved report is for its query's words as they were read then. So if the rules for words have changed
-  how a query is read, as for "Kodak™" or "カ゛ス", reporting it again doesn't replace that report.
