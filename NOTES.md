@@ -1,11 +1,5 @@
 # Notes
 
-## Open questions
-- **Should a report replace an old one whose query is now read as other words?** A catalog only keeps a
-  hash of the words as they were read then. So where the rules for words have since changed, as for
-  "Kodak™", "カ゛ス" or Coptic capitals, I count the old report as another query's. It stays until it's
-  no longer among the last five. Finding it would mean keeping every earlier way of splitting text.
-
 ## Rules that must always hold
 1. A plan never costs me more than my budget.
 2. A source that I marked unavailable is never asked.
