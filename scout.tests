@@ -1,3 +1,5 @@
+import ./tests/helpers { asked, load, order, report_each }
+
 // Documents with the ids `first` up to `end`, of which every `one_in`th is about floods.
 fn documents(first: Int, end: Int, one_in: Int) -> List<Document> {
   List.filled_by(end - first, at => Document {
@@ -21,41 +23,35 @@ fn archives() -> Catalog {
   catalog
 }
 
-fn Plan.asked(self) -> Text {
-  @requests.map(each => "{each.source}={each.results}").join(" ")
-}
-
-fn Plan.order(self) -> Text { @ranking.map(prospect => prospect.source).join(" ") }
-
 test "hits are scaled by the sizes that the overlaps show" {
   catalog = archives()
   expect catalog.size_of("state") == :about(1000) and catalog.size_of("parish") == :about(200)
 
   plan = catalog.plan(Query("flood"), 95)
-  expect plan.order() == "state attic parish"
+  expect order(plan) == "state attic parish"
   expect plan.ranking.map(prospect => prospect.forecast) == [
     Forecast.estimated(Estimate { hits: 20, sampled: 191, answers: 105 }),
     Forecast.unknown,
     Forecast.estimated(Estimate { hits: 16, sampled: 151, answers: 22 }),
   ]
-  expect plan.asked() == "state=48 attic=26 parish=6" and plan.cost == 95
+  expect asked(plan) == "state=48 attic=26 parish=6 for 95"
 }
 
 test "an unavailable source keeps its rank, and is asked again when it's back" {
   var catalog = archives()
   catalog.set_available("state", false)
   plan = catalog.plan(Query("flood"), 25, max_sources: 1)
-  expect plan.order() == "state attic parish" and plan.asked() == "attic=20"
+  expect order(plan) == "state attic parish" and asked(plan) == "attic=20 for 25"
 
   catalog.set_available("state", true)
-  expect catalog.plan(Query("flood"), 25, max_sources: 1).asked() == "state=20"
+  expect asked(catalog.plan(Query("flood"), 25, max_sources: 1)) == "state=20 for 25"
 }
 
 test "a stated size and new terms change the plan" {
   var catalog = archives()
   catalog.set_size("parish", 50_000)
   catalog.set_terms("parish", Terms { cost_per_query: 20, max_results: 30 })
-  expect catalog.plan(Query("flood"), 20).asked() == "parish=30"
+  expect asked(catalog.plan(Query("flood"), 20)) == "parish=30 for 20"
 
   catalog.set_size("parish", none)
   expect catalog.size_of("parish") == :about(200)
@@ -68,7 +64,7 @@ test "a source is unknown after an empty sample, or once its samples are forgott
   catalog.forget_samples("parish")
   plan = catalog.plan(Query("flood"), 45)
   expect plan.ranking.all(prospect => prospect.forecast == :unknown and prospect.size == :unknown)
-  expect plan.asked() == "parish=10 state=10 attic=10"
+  expect asked(plan) == "parish=10 state=10 attic=10 for 45"
 }
 
 test "cheap archives that seem to have nothing don't crowd out an unsampled one" {
@@ -99,7 +95,7 @@ test "a removed source is gone, and the others keep their order" {
   var catalog = archives()
   catalog.remove_source("parish")
   expect catalog.source_names() == ["state", "attic"]
-  expect catalog.plan(Query("flood"), 95).order() == "state attic"
+  expect order(catalog.plan(Query("flood"), 95)) == "state attic"
 }
 
 expect Catalog().plan(Query("flood"), 10)
@@ -127,10 +123,7 @@ test "an archive that returns all that its terms allow hasn't contradicted its s
   var catalog = archives()
   catalog.set_terms("state", Terms { max_results: 10 })
   (good, is_misleading) = each((10, false), (4, false), (3, true))
-  for text in ["river", "flood", "harvest"] {
-    catalog.report("state", Query(text), :page(requested: 100, good))
-  }
-
+  report_each(edit catalog, "state", "river flood harvest", :page(requested: 100, good))
   expect catalog.misleading().is_empty() != is_misleading
 }
 
@@ -149,10 +142,10 @@ test "a saved catalog carries on where it left off" {
   var catalog = archives()
   catalog.set_available("parish", false)
   catalog.set_size("attic", 40)
-  for text in ["river", "flood", "harvest"] { catalog.report("state", Query(text), :total(0)) }
+  report_each(edit catalog, "state", "river flood harvest", :total(0))
 
   saved = bytes.encode(catalog)
-  var loaded = bytes.try_decode<Catalog>(saved) else panic("it was just saved")
+  var loaded = load(saved)
   catalog.add_sample("state", documents(150, 250, 7))
   loaded.add_sample("state", documents(150, 250, 7))
   expect loaded.plan(Query("flood"), 95) == catalog.plan(Query("flood"), 95)
@@ -179,9 +172,9 @@ test "any catalog's plan keeps the rules" (all: List<Archive>, budget: Count, ma
   for place, prospect in plan.ranking { places[prospect.source] = place }
   for at, archive in all {
     name = "{at}"
-    asked = plan.requests.filter(request => request.source == name)
-    expect asked.size <= (if archive.is_available { 1 } else { 0 })
-    for request in asked {
+    made = plan.requests.filter(request => request.source == name)
+    expect made.size <= (if archive.is_available { 1 } else { 0 })
+    for request in made {
       bill += i128(archive.terms.cost_per_query)
       bill += i128(archive.terms.cost_per_result) * i128(request.results)
     }

@@ -1,3 +1,4 @@
+import /tests/helpers { requests_text }
 import ./sizing { ArchiveSize }
 import ./terms { Terms }
 
@@ -12,7 +13,7 @@ fn unsampled(name: Str, size: ArchiveSize = :unknown) -> Prospect {
 }
 
 fn asked(ranked: [Prospect], budget: Count, max_sources: Count = 99) -> Text {
-  choose(ranked, budget, max_sources).map(each => "{each.source}={each.results}").join(" ")
+  requests_text(choose(ranked, budget, max_sources))
 }
 
 expect asked([], 100) == ""

@@ -1,7 +1,7 @@
 // Drawn series of a Catalog's calls, with saves and loads among them, against a plain model.
 
-import bytes
 import scout { Catalog, Document, Matching, Misleading, NoSuchSource, Outcome, Plan, Query, Terms }
+import ./helpers { reloaded }
 import ./plain_catalog { Archive }
 import ./plain_judge
 import ./plain_sampling
@@ -146,9 +146,7 @@ test "a catalog agrees with a plain list of archives" (steps: List<(Step, Questi
     var is_accepted = true
     call_catalog(edit catalog, step.name.name, step.call) catch _ { is_accepted = false }
     expect is_accepted == call_model(edit archives, step.name.name, step.call)
-    if step.then_reloads {
-      catalog = bytes.try_decode<Catalog>(bytes.encode(catalog)) else panic("it was just saved")
-    }
+    if step.then_reloads { catalog = reloaded(catalog) }
 
     expect_same(catalog, archives, question)
   }

@@ -2,11 +2,12 @@
 
 import random
 import scout { Catalog, Document, Query, SamplingReason, Terms }
+import ./helpers { catalog_of }
 import ./plain_catalog { Archive }
 import ./plain_sampling
 
 // Sizes come from short lists, so that ties are common. Some stated ones are below what's seen.
-fn draw_archive(edit rng: random.Rng, name: Str) -> Archive {
+fn draw_archive_to_sample(edit rng: random.Rng, name: Str) -> Archive {
   true_size = [8, 30, 1000][rng.below(3)]
   var archive = Archive {
     name,
@@ -32,26 +33,11 @@ fn Archive.see(edit self, queries: Str, total: Int) {
   for text in queries.words() { @report(Query(text), :total(total)) }
 }
 
-fn catalog_of(archives: [Archive]) -> Catalog {
-  var catalog = Catalog()
-  for archive in archives {
-    catalog.add_source(archive.name, archive.terms)
-    catalog.set_available(archive.name, archive.is_available)
-    catalog.set_size(archive.name, archive.stated_size)
-    for draw in archive.draws { catalog.add_sample(archive.name, draw) }
-    for report in archive.reports {
-      catalog.report(archive.name, Query(report.query), report.outcome)
-    }
-  }
-
-  catalog
-}
-
 test "sampling plans agree with a plain list of archives, for every reason" {
   var chosen = Set<SamplingReason>(), waited = Set<SamplingReason>()
   for seed in 0..200 {
     var rng = random.new(seed)
-    archives = List.filled_by(12, at => draw_archive(edit rng, "{at}"))
+    archives = List.filled_by(12, at => draw_archive_to_sample(edit rng, "{at}"))
     catalog = catalog_of(archives)
     for bits in 3..=11 {
       budget = rng.below(1 << bits)

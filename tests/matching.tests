@@ -1,20 +1,11 @@
 // Which sampled documents are hits, through a whole plan.
 
 import scout { Catalog, Document, Query, Terms }
-
-// The archive's sample has 100 documents, and `count` of them have this text.
-fn Catalog.add_archive(edit self, name: Str, size: Int, text: Str, count: Int) {
-  @add_source(name, Terms { cost_per_query: 10, cost_per_result: 1, max_results: 50 })
-  @set_size(name, size)
-  @add_sample(name, List.filled_by(100, number => Document {
-    id: "{number}",
-    text: if number < count { text } else { "harvest" },
-  }))
-}
+import ./helpers { add_archive, asked }
 
 fn hits(text: Str, query: Str) -> Int {
   var catalog = Catalog()
-  catalog.add_archive("a", 10_000, text, 30)
+  add_archive(edit catalog, "a", hits: 30, text: text)
   :estimated(estimate) =
     catalog.plan(Query(query), 100).ranking[0].forecast else panic("it's sampled")
   estimate.hits
@@ -29,12 +20,11 @@ test "an archive is asked for a word that its documents have beside a sign" {
   )
 
   var catalog = Catalog()
-  catalog.add_archive("a", 10_000, text, 30)
-  catalog.add_archive("b", 100, word, 1)
+  add_archive(edit catalog, "a", hits: 30, text: text)
+  add_archive(edit catalog, "b", hits: 1, size: 100, text: word)
   plan = catalog.plan(Query(word), 100)
   expect plan.ranking[0].forecast is :estimated(estimate) and estimate.hits == 30
-  expect plan.requests.map(each => "{each.source}={each.results}") == ["a=50", "b=1"]
-  expect plan.cost == 71
+  expect asked(plan) == "a=50 b=1 for 71"
 }
 
 expect hits("عبدﷲ", "عبدالله") == 30

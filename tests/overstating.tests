@@ -1,18 +1,12 @@
 // Which totals and pages show that a sample promised too much.
 
-import bytes
-import scout { Bias, Catalog, Document, Outcome, Query }
+import scout { Bias, Catalog, Document, Outcome, Query, Terms }
+import ./helpers { add_archive, bias_of, reloaded }
 
 // The archive has a million documents, and its sample has 100.
 fn catalog_with(hits: Int) -> Catalog {
   var catalog = Catalog()
-  catalog.add_source("state")
-  catalog.set_size("state", 1_000_000)
-  catalog.add_sample("state", List.filled_by(100, number => Document {
-    id: "{number}",
-    text: if number < hits { "ash elm oak fir yew box" } else { "harvest" },
-  }))
-
+  add_archive(edit catalog, "state", hits, 1_000_000, Terms {}, "ash elm oak fir yew box")
   catalog
 }
 
@@ -20,38 +14,36 @@ fn catalog_with(hits: Int) -> Catalog {
 fn Catalog.see(edit self, queries: Str, outcome: Outcome) {
   for text in queries.words() {
     @report("state", Query(text), outcome)
-    self = bytes.try_decode<Catalog>(bytes.encode(self)) else panic("it was just saved")
+    self = reloaded(self)
   }
 }
-
-fn Catalog.bias(self) -> Bias? { @misleading().first()?.bias }
 
 test "pages that agree with a total don't clear its error, but a later total does" {
   var catalog = catalog_with(hits: 50)
   catalog.see("ash elm oak", :total(100))
-  expect catalog.bias() == :overstates
+  expect bias_of(catalog) == :overstates
   for (requested, good) in [(100, 100), (20, 0), (20, 20)] {
     catalog.see("ash elm oak", :page(requested, good))
-    expect catalog.bias() == :overstates
+    expect bias_of(catalog) == :overstates
   }
 
   catalog.see("ash", :total(500_000))
-  expect catalog.bias() is none
+  expect bias_of(catalog) is none
 }
 
 test "a page replaces a page" {
   var catalog = catalog_with(hits: 50)
   catalog.see("ash elm oak", :page(20, 0))
-  expect catalog.bias() == :overstates
+  expect bias_of(catalog) == :overstates
   catalog.see("ash", :page(20, 20))
-  expect catalog.bias() is none
+  expect bias_of(catalog) is none
 }
 
 test "a page replaces a total that was no error" {
   var catalog = catalog_with(hits: 50)
   catalog.see("ash elm oak", :total(500_000))
   catalog.see("ash elm oak", :page(20, 0))
-  expect catalog.bias() == :overstates
+  expect bias_of(catalog) == :overstates
 }
 
 test "a page clears a total's error if it would as a total" {
@@ -59,9 +51,9 @@ test "a page clears a total's error if it would as a total" {
   var catalog = catalog_with(hits: 50)
   catalog.see("ash elm oak", :total(100))
   catalog.see("ash", :page(200_000, 119_999))
-  expect catalog.bias() == :overstates
+  expect bias_of(catalog) == :overstates
   catalog.see("ash", :page(200_000, 120_000))
-  expect catalog.bias() is none
+  expect bias_of(catalog) is none
 }
 
 test "a page doesn't make a total's error any younger" {
@@ -69,24 +61,24 @@ test "a page doesn't make a total's error any younger" {
   catalog.see("ash elm oak", :total(100))
   catalog.see("fir yew", :total(500_000))
   catalog.see("ash elm oak", :page(20, each(0, 20)))
-  expect catalog.bias() == :overstates
+  expect bias_of(catalog) == :overstates
   catalog.see("box", :total(500_000))
-  expect catalog.bias() is none
+  expect bias_of(catalog) is none
 }
 
 test "once a total's error is forgotten, a page for that query counts as usual" {
   var catalog = catalog_with(hits: 50)
   catalog.see("ash elm oak fir yew box", :total(100))
   catalog.see("ash elm", :page(20, 20))
-  expect catalog.bias() == :overstates
+  expect bias_of(catalog) == :overstates
   catalog.see("oak", :page(20, 20))
-  expect catalog.bias() is none
+  expect bias_of(catalog) is none
 }
 
 fn bias_after(hits: Int, outcome: Outcome) -> Bias? {
   var catalog = catalog_with(hits)
   catalog.see("ash elm oak", outcome)
-  catalog.bias()
+  bias_of(catalog)
 }
 
 test "luck doesn't excuse finding under a thirtieth of the forecast" {
@@ -111,5 +103,5 @@ test "a full page doesn't clear a total that was under a thirtieth of the foreca
   var catalog = catalog_with(hits: 4)
   catalog.see("ash elm oak", :total(1000))
   catalog.see("ash elm oak", :page(100, 100))
-  expect catalog.bias() == :overstates
+  expect bias_of(catalog) == :overstates
 }

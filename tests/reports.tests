@@ -1,8 +1,8 @@
 // Drawn series of reports on one archive.
 
-import bytes
 import random
 import scout { Bias, Catalog, Document, Outcome, Query, Terms }
+import ./helpers { bias_of, reloaded }
 import ./plain_judge { Report }
 
 const sample_size = 40
@@ -25,8 +25,6 @@ fn catalog_with(documents: Int, max_results: Int) -> Catalog {
 
   catalog
 }
-
-fn bias_of(catalog: Catalog) -> Bias? { catalog.misleading().first()?.bias }
 
 // The numbers are on either side of the points at which a verdict changes.
 fn draw_report(edit rng: random.Rng, documents: Int, max_results: Int) -> Report {
@@ -65,9 +63,7 @@ fn check_series(seed: Int, length: Int) -> List<Bias?> {
     report = draw_report(edit rng, documents, max_results)
     catalog.report("state", Query(report.query), report.outcome)
     reports.push(report)
-    if rng.below(10) == 0 {
-      catalog = bytes.try_decode<Catalog>(bytes.encode(catalog)) else panic("it was just saved")
-    }
+    if rng.below(10) == 0 { catalog = reloaded(catalog) }
 
     expect bias_of(catalog) == plain_judge.bias(reports)
     biases.push(bias_of(catalog))

@@ -3,9 +3,8 @@
 import bytes
 import random
 import scout { Catalog, Document, Query, SamplingEntry, SamplingPlan, Terms }
+import ./helpers { bias_of, reloaded, report_each, usual }
 
-// A sample of 100 costs 120.
-const usual = Terms { cost_per_query: 10, cost_per_result: 1, max_results: 50 }
 const free = Terms { cost_per_query: 0 }
 const largest = Int.max_value()
 
@@ -32,10 +31,6 @@ fn Catalog.add_estimated(edit self, name: Str, repeats: Int) {
 fn Catalog.add_sampled(edit self, name: Str, size: Int?, seen: Int = 100, terms: Terms = usual) {
   @add(name, size, terms)
   @draw(name, 0, seen)
-}
-
-fn Catalog.see(edit self, name: Str, queries: Str, total: Int) {
-  for text in queries.words() { @report(name, Query(text), :total(total)) }
 }
 
 // A line for each entry, one for the total, and one for each source that waits.
@@ -127,7 +122,7 @@ test "an empty archive stays unknown, and keeps being offered" {
 test "a misleading source is sampled afresh, after the unknown ones" {
   var catalog = Catalog()
   catalog.add_sampled("m", 1_000_000)
-  catalog.see("m", "ash elm oak", total: 100)
+  report_each(edit catalog, "m", "ash elm oak", :total(100))
   catalog.add("u", 1000)
   unknown = "u unknown: 1 of 100 for 120"
   expect catalog.lines(1000) == [unknown, "m misleading: 1 of 100 for 120", "total 240"]
@@ -144,7 +139,7 @@ test "misleading sources go by their present sizes, whether stated or estimated"
   catalog.add_estimated("about_1000", repeats: 9)
   catalog.add_estimated("at_least_10000", repeats: 0)
   catalog.add_sampled("stated", 5000)
-  for name in catalog.source_names() { catalog.see(name, "ash elm oak", total: 0) }
+  for name in catalog.source_names() { report_each(edit catalog, name, "ash elm oak", :total(0)) }
   expect catalog.lines(1000) == [
     "at_least_10000 misleading: 2 of 100 for 240",
     "stated misleading: 1 of 100 for 120",
@@ -158,10 +153,10 @@ test "a source that understates is only unsure if it has few repeats, and doesn'
   var catalog = Catalog()
   for (name, repeats) in [("few", 9), ("enough", 10), ("both", 9)] {
     catalog.add_estimated(name, repeats)
-    catalog.see(name, "fir yew box", total: 50_000)
+    report_each(edit catalog, name, "fir yew box", :total(50_000))
   }
 
-  catalog.see("both", "ash elm oak", total: 0)
+  report_each(edit catalog, "both", "ash elm oak", :total(0))
   expect catalog.lines(0)
     == ["total 0", "both misleading: waits", "enough misleading: waits", "few unsure: waits"]
 }
@@ -203,9 +198,7 @@ test "unsure sources get one sample each, and then compete with the thin ones" {
   catalog.add_estimated("r", repeats: 10)
   catalog.add_estimated("q", repeats: 9)
   catalog.add_sampled("p", none)
-  if each(false, true) {
-    catalog = bytes.try_decode<Catalog>(bytes.encode(catalog)) else panic("it was just saved")
-  }
+  if each(false, true) { catalog = reloaded(catalog) }
 
   p = "p unsure: 1 of 100 for 120"
   expect catalog.lines(120) == [p, "total 120", "q unsure: waits"]
@@ -223,8 +216,8 @@ test "unsure sources get one sample each, and then compete with the thin ones" {
 test "a source that understates keeps its samples until its size is stated" {
   var catalog = Catalog()
   catalog.add_estimated("a", repeats: 0)
-  catalog.see("a", "fir yew box", total: 50_000)
-  expect catalog.misleading().first()?.bias == :understates
+  report_each(edit catalog, "a", "fir yew box", :total(50_000))
+  expect bias_of(catalog) == :understates
   expect catalog.lines(360) == ["a unsure: 3 of 100 for 360", "total 360"]
 
   catalog.set_size("a", 1_000_000)
@@ -276,7 +269,7 @@ test "rounds of planning, drawing and adding replace a misleading sample, and fi
   true_sizes = Map.of_pairs([("small", 300), ("large", 5000), ("stale", 2000)])
   for name in ["small", "large"] { catalog.add(name, none) }
   catalog.add_sampled("stale", none)
-  catalog.see("stale", "ash elm oak", total: 0)
+  report_each(edit catalog, "stale", "ash elm oak", :total(0))
   for _ in 0..5 {
     for entry in catalog.plan_sampling(1000).entries {
       if entry.reason == :misleading { catalog.forget_samples(entry.source) }

@@ -2,13 +2,14 @@
 
 import bytes
 import scout { Catalog, Document, Misleading, Query, Request }
+import ./helpers { load }
 
 // The first version saved this. "state" has two documents, "River flood" and "Café", and searches
 // for "river", "flood" and any of "river cafe" found nothing. "attic" is unavailable.
 const saved: [u8] = embed "first_version.catalog"
 
 test "a catalog that the first version saved still means the same" {
-  var catalog = bytes.try_decode<Catalog>(saved) else panic("it should load")
+  var catalog = load(saved)
   expect catalog.size_of("state") == :about(2) and catalog.size_of("attic") == :stated(40)
 
   plan = catalog.plan(Query("cafe"), 100)
@@ -21,7 +22,7 @@ test "a catalog that the first version saved still means the same" {
 }
 
 test "a catalog that the first version saved can plan its sampling" {
-  var catalog = bytes.try_decode<Catalog>(saved) else panic("it should load")
+  var catalog = load(saved)
   catalog.set_available("attic", true)
   plan = catalog.plan_sampling(1000)
   expect plan.entries.map(each => "{each.source} {each.reason.name} {each.samples}")
@@ -33,7 +34,7 @@ test "a catalog that the first version saved can plan its sampling" {
 const unmarked_totals: [u8] = embed "unmarked_totals.catalog"
 
 test "errors that were saved without their kind count as having come from pages" {
-  var catalog = bytes.try_decode<Catalog>(unmarked_totals) else panic("it should load")
+  var catalog = load(unmarked_totals)
   expect catalog.misleading() == [Misleading { source: "state", bias: :overstates }]
   catalog.report("state", Query("ash"), :page(20, 20))
   expect catalog.misleading().is_empty()
@@ -49,7 +50,7 @@ fn overstating(catalog: Catalog) -> List<Text> {
 }
 
 test "a report replaces one that the first version saved for the same word" {
-  var catalog = bytes.try_decode<Catalog>(any_word_reports) else panic("it should load")
+  var catalog = load(any_word_reports)
   catalog.report("a", Query("ash", each(:all_words, :any_word)), :total(0))
   expect overstating(catalog) == ["b"]
   catalog.report("a", Query("oak"), :total(0))
@@ -57,7 +58,7 @@ test "a report replaces one that the first version saved for the same word" {
 }
 
 test "a word that the first version counted twice stays that way until it's reported again" {
-  var catalog = bytes.try_decode<Catalog>(any_word_reports) else panic("it should load")
+  var catalog = load(any_word_reports)
   catalog.report("b", Query("elm"), :total(0))
   expect overstating(catalog) == ["b"]
   catalog.report("b", Query("ash", each(:all_words, :any_word)), :total(0))
@@ -65,7 +66,7 @@ test "a word that the first version counted twice stays that way until it's repo
 }
 
 test "documents that the first version saved match by today's rules for words" {
-  catalog = bytes.try_decode<Catalog>(any_word_reports) else panic("it should load")
+  catalog = load(any_word_reports)
   (text, hits) = each(("prophet", 1), ("ガス", 1), ("カス", 0))
   forecast =
     catalog.plan(Query(text), 100).ranking.first_where(each => each.source == "c")?.forecast
