@@ -1,30 +1,9 @@
-import ./tests/helpers { asked, load, order, report_each }
+// Search plans: which sources are asked, and for how much. Other subjects are in tests/.
 
-// Documents with the ids `first` up to `end`, of which every `one_in`th is about floods.
-fn documents(first: Int, end: Int, one_in: Int) -> List<Document> {
-  List.filled_by(end - first, at => Document {
-    id: "{first + at}",
-    text: if (first + at) % one_in == 0 { "The river flood" } else { "The harvest" },
-  })
-}
-
-// A tenth of each archive is about floods. The samples show that "state" has about 1,000 documents,
-// and "parish" 200.
-fn archives() -> Catalog {
-  var catalog = Catalog()
-  for name in ["parish", "state", "attic"] {
-    catalog.add_source(name, Terms { cost_per_query: 5, cost_per_result: 1 })
-  }
-
-  catalog.add_sample("parish", documents(0, 100, 10))
-  catalog.add_sample("parish", documents(51, 151, 10))
-  catalog.add_sample("state", documents(0, 100, 10))
-  catalog.add_sample("state", documents(91, 191, 10))
-  catalog
-}
+import ./tests/helpers { asked, flood_documents, order, three_archives }
 
 test "hits are scaled by the sizes that the overlaps show" {
-  catalog = archives()
+  catalog = three_archives()
   expect catalog.size_of("state") == :about(1000) and catalog.size_of("parish") == :about(200)
 
   plan = catalog.plan(Query("flood"), 95)
@@ -38,7 +17,7 @@ test "hits are scaled by the sizes that the overlaps show" {
 }
 
 test "an unavailable source keeps its rank, and is asked again when it's back" {
-  var catalog = archives()
+  var catalog = three_archives()
   catalog.set_available("state", false)
   plan = catalog.plan(Query("flood"), 25, max_sources: 1)
   expect order(plan) == "state attic parish" and asked(plan) == "attic=20 for 25"
@@ -48,7 +27,7 @@ test "an unavailable source keeps its rank, and is asked again when it's back" {
 }
 
 test "a stated size and new terms change the plan" {
-  var catalog = archives()
+  var catalog = three_archives()
   catalog.set_size("parish", 50_000)
   catalog.set_terms("parish", Terms { cost_per_query: 20, max_results: 30 })
   expect asked(catalog.plan(Query("flood"), 20)) == "parish=30 for 20"
@@ -58,7 +37,7 @@ test "a stated size and new terms change the plan" {
 }
 
 test "a source is unknown after an empty sample, or once its samples are forgotten" {
-  var catalog = archives()
+  var catalog = three_archives()
   catalog.add_sample("attic", [])
   catalog.forget_samples("state")
   catalog.forget_samples("parish")
@@ -72,7 +51,7 @@ test "cheap archives that seem to have nothing don't crowd out an unsampled one"
   catalog.add_source("attic", Terms { cost_per_query: 2 })
   for number in 0..500 {
     catalog.add_source("{number}")
-    catalog.add_sample("{number}", documents(0, 1, 1))
+    catalog.add_sample("{number}", flood_documents(0, 1, 1))
   }
 
   plan = catalog.plan(Query("comet"), 400)
@@ -80,78 +59,8 @@ test "cheap archives that seem to have nothing don't crowd out an unsampled one"
   expect plan.requests.size == 399
 }
 
-test "a mistaken name is refused, and changes nothing" {
-  var catalog = archives()
-  missing = NoSuchSource { name: "State" }
-  expect catalog.add_source("state") fails DuplicateSource { name: "state" }
-  expect catalog.add_sample("State", []) fails NoSuchSource { name: "State" }
-  expect catalog.set_available("State", false) fails NoSuchSource { name: "State" }
-  expect catalog.remove_source("State") fails NoSuchSource { name: "State" }
-  expect "{missing}" == "there's no source named State"
-  expect catalog.plan(Query("flood"), 95) == archives().plan(Query("flood"), 95)
-}
-
-test "a removed source is gone, and the others keep their order" {
-  var catalog = archives()
-  catalog.remove_source("parish")
-  expect catalog.source_names() == ["state", "attic"]
-  expect order(catalog.plan(Query("flood"), 95)) == "state attic"
-}
-
 expect Catalog().plan(Query("flood"), 10)
   == Plan { requests: [], cost: 0, ranking: [], misleading: [] }
-
-test "a sample that searches contradict is reported until it's replaced, and keeps its rank" {
-  var catalog = archives()
-  for text in ["river", "flood", "harvest"] {
-    expect catalog.misleading().is_empty()
-    catalog.report("state", Query(text), :page(requested: 20, good: 1))
-    catalog.report("parish", Query(text), :page(requested: 20, good: 18))
-    catalog.report("attic", Query(text), :total(0))
-  }
-
-  misleading: List<Misleading> = [Misleading { source: "state", bias: :overstates }]
-  expect catalog.plan(Query("flood"), 95)
-    == Plan { ..archives().plan(Query("flood"), 95), misleading }
-
-  catalog.forget_samples("state")
-  catalog.add_sample("state", documents(0, 100, 50))
-  expect catalog.misleading().is_empty()
-}
-
-test "an archive that returns all that its terms allow hasn't contradicted its sample" {
-  var catalog = archives()
-  catalog.set_terms("state", Terms { max_results: 10 })
-  (good, is_misleading) = each((10, false), (4, false), (3, true))
-  report_each(edit catalog, "state", "river flood harvest", :page(requested: 100, good))
-  expect catalog.misleading().is_empty() != is_misleading
-}
-
-test "a search for one word counts once against a sample, whatever its matching" {
-  var catalog = archives()
-  for query in [Query("flood"), Query("flood", :any_word), Query("river flood")] {
-    catalog.report("state", query, :total(0))
-  }
-
-  expect catalog.misleading().is_empty()
-  catalog.report("state", Query("river flood", :any_word), :total(0))
-  expect catalog.misleading().size == 1
-}
-
-test "a saved catalog carries on where it left off" {
-  var catalog = archives()
-  catalog.set_available("parish", false)
-  catalog.set_size("attic", 40)
-  report_each(edit catalog, "state", "river flood harvest", :total(0))
-
-  saved = bytes.encode(catalog)
-  var loaded = load(saved)
-  catalog.add_sample("state", documents(150, 250, 7))
-  loaded.add_sample("state", documents(150, 250, 7))
-  expect loaded.plan(Query("flood"), 95) == catalog.plan(Query("flood"), 95)
-  expect loaded.misleading().size == 1
-  expect bytes.try_decode<Catalog>(saved[..saved.size - 1]) is none
-}
 
 type Few = Int where 0 <= it <= 6
 
@@ -164,7 +73,10 @@ test "any catalog's plan keeps the rules" (all: List<Archive>, budget: Count, ma
     catalog.add_source(name, archive.terms)
     catalog.set_available(name, archive.is_available)
     catalog.set_size(name, archive.size)
-    catalog.add_sample(name, documents(0, archive.hits, 1) + documents(10, 10 + archive.misses, 99))
+    catalog.add_sample(
+      name,
+      flood_documents(0, archive.hits, 1) + flood_documents(10, 10 + archive.misses, 99),
+    )
   }
 
   plan = catalog.plan(Query("flood"), budget, max_sources)

@@ -1,10 +1,32 @@
-// Drawn series of a Catalog's calls, with saves and loads among them, against a plain model.
+// The calls that change a catalog: examples, and then drawn series of every call, with saves and
+// loads among them, against a plain model.
 
-import scout { Catalog, Document, Matching, Misleading, NoSuchSource, Outcome, Plan, Query, Terms }
-import ./helpers { reloaded }
+import scout {
+  Catalog, Document, DuplicateSource, Matching, Misleading, NoSuchSource, Outcome, Plan, Query,
+  Terms,
+}
+import ./helpers { order, reloaded, three_archives }
 import ./plain_catalog { Archive }
 import ./plain_judge
 import ./plain_sampling
+
+test "a mistaken name is refused, and changes nothing" {
+  var catalog = three_archives()
+  missing = NoSuchSource { name: "State" }
+  expect catalog.add_source("state") fails DuplicateSource { name: "state" }
+  expect catalog.add_sample("State", []) fails NoSuchSource { name: "State" }
+  expect catalog.set_available("State", false) fails NoSuchSource { name: "State" }
+  expect catalog.remove_source("State") fails NoSuchSource { name: "State" }
+  expect "{missing}" == "there's no source named State"
+  expect catalog.plan(Query("flood"), 95) == three_archives().plan(Query("flood"), 95)
+}
+
+test "a removed source is gone, and the others keep their order" {
+  var catalog = three_archives()
+  catalog.remove_source("parish")
+  expect catalog.source_names() == ["state", "attic"]
+  expect order(catalog.plan(Query("flood"), 95)) == "state attic"
+}
 
 // With so few names, ids and words, calls often meet. "attic" isn't in the catalog at first.
 type Name = parish | state | museum | attic

@@ -30,6 +30,29 @@ pub fn add_archive(
   catalog.add_sample(name, sample_with(hits, text))
 }
 
+// Documents with the ids `first` up to `end`, of which every `one_in`th is about floods.
+pub fn flood_documents(first: Int, end: Int, one_in: Int) -> List<Document> {
+  List.filled_by(end - first, at => Document {
+    id: "{first + at}",
+    text: if (first + at) % one_in == 0 { "The river flood" } else { "The harvest" },
+  })
+}
+
+// A tenth of each archive is about floods. The samples show that "state" has about 1,000 documents,
+// and "parish" 200.
+pub fn three_archives() -> Catalog {
+  var catalog = Catalog()
+  for name in ["parish", "state", "attic"] {
+    catalog.add_source(name, Terms { cost_per_query: 5, cost_per_result: 1 })
+  }
+
+  catalog.add_sample("parish", flood_documents(0, 100, 10))
+  catalog.add_sample("parish", flood_documents(51, 151, 10))
+  catalog.add_sample("state", flood_documents(0, 100, 10))
+  catalog.add_sample("state", flood_documents(91, 191, 10))
+  catalog
+}
+
 // Reports the outcome for each of the words, as a query of its own.
 pub fn report_each(edit catalog: Catalog, name: Str, words: Str, outcome: Outcome) {
   for word in words.words() { catalog.report(name, Query(word), outcome) }

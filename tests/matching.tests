@@ -1,6 +1,6 @@
 // Which sampled documents are hits, through a whole plan.
 
-import scout { Catalog, Document, Query, Terms }
+import scout { Catalog, Query }
 import ./helpers { add_archive, asked }
 
 fn hits(text: Str, query: Str) -> Int {

@@ -1,7 +1,8 @@
-// What becomes of a place of `max_sources` that a source doesn't use.
+// What becomes of a place of `max_sources` that a source doesn't use: examples, and then drawn
+// plans against a plain model.
 
 import random
-import scout { Catalog, Document, Query, Terms }
+import scout { Catalog, Query, Terms }
 import ./helpers { add_archive, asked, catalog_of, draw_archive }
 import ./plain_catalog
 

@@ -1,15 +1,30 @@
-// Loading bytes that this version of the package didn't write.
+// Saving a catalog, and loading bytes that this version or an earlier one wrote.
 
 import bytes
 import scout { Catalog, Document, Misleading, Query, Request }
-import ./helpers { load }
+import ./helpers { flood_documents, load, report_each, three_archives }
+
+test "a saved catalog carries on where it left off" {
+  var catalog = three_archives()
+  catalog.set_available("parish", false)
+  catalog.set_size("attic", 40)
+  report_each(edit catalog, "state", "river flood harvest", :total(0))
+
+  saved = bytes.encode(catalog)
+  var loaded = load(saved)
+  catalog.add_sample("state", flood_documents(150, 250, 7))
+  loaded.add_sample("state", flood_documents(150, 250, 7))
+  expect loaded.plan(Query("flood"), 95) == catalog.plan(Query("flood"), 95)
+  expect loaded.misleading().size == 1
+  expect bytes.try_decode<Catalog>(saved[..saved.size - 1]) is none
+}
 
 // The first version saved this. "state" has two documents, "River flood" and "Café", and searches
 // for "river", "flood" and any of "river cafe" found nothing. "attic" is unavailable.
-const saved: [u8] = embed "first_version.catalog"
+const first_version: [u8] = embed "first_version.catalog"
 
 test "a catalog that the first version saved still means the same" {
-  var catalog = load(saved)
+  var catalog = load(first_version)
   expect catalog.size_of("state") == :about(2) and catalog.size_of("attic") == :stated(40)
 
   plan = catalog.plan(Query("cafe"), 100)
@@ -22,7 +37,7 @@ test "a catalog that the first version saved still means the same" {
 }
 
 test "a catalog that the first version saved can plan its sampling" {
-  var catalog = load(saved)
+  var catalog = load(first_version)
   catalog.set_available("attic", true)
   plan = catalog.plan_sampling(1000)
   expect plan.entries.map(each => "{each.source} {each.reason.name} {each.samples}")
@@ -74,13 +89,15 @@ test "documents that the first version saved match by today's rules for words" {
 }
 
 test "bytes that are cut short are refused" {
-  for size in 0..saved.size { expect bytes.try_decode<Catalog>(saved[..size]) is none }
+  for size in 0..first_version.size {
+    expect bytes.try_decode<Catalog>(first_version[..size]) is none
+  }
 }
 
 test "with any one bit flipped, a catalog is refused or still works" {
   var loaded = 0
-  for bit in 0..saved.size * 8 {
-    var damaged = copy saved
+  for bit in 0..first_version.size * 8 {
+    var damaged = copy first_version
     damaged[bit / 8] ^= u8(1 << (bit % 8))
     var catalog = bytes.try_decode<Catalog>(damaged) else continue
     loaded += 1
