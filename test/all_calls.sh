@@ -1,6 +1,6 @@
 #!/bin/sh
 # A program that makes every call can be released.
-. test/calls.sh
+. test/helpers/calls.sh
 
 write_main "$calls"
 expect_release '["a"]

@@ -1,5 +1,5 @@
 #!/bin/sh
 # A program that only makes one kind of plan can be released.
-. test/calls.sh
+. test/helpers/calls.sh
 
 printf '%s\n' "$calls" | grep catalog.plan | release_each

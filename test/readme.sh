@@ -1,6 +1,6 @@
 #!/bin/sh
 # Each of README.md's examples can be released in a new project, and prints what it says.
-. test/portal.sh
+. test/helpers/portal.sh
 
 example() {
   awk -v wanted="$1" '/^```/ { inside = /stet/ && ++seen == wanted; next } inside' \

@@ -1,6 +1,6 @@
 # The programs that use the package's calls. What a release has to prove depends on the code that
 # it reaches, so each call is tried by itself, and they're all tried together.
-. test/portal.sh
+. test/helpers/portal.sh
 
 calls='catalog.add_source("a")
 catalog.set_terms("a", scout.Terms {})
