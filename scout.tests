@@ -1,6 +1,6 @@
 // Search plans: which sources are asked, and for how much. Other subjects are in tests/.
 
-import ./tests/helpers { asked, flood_documents, order, three_archives }
+import ./tests/helpers { add_archive, asked, flood_documents, order, three_archives, usual }
 
 test "hits are scaled by the sizes that the overlaps show" {
   catalog = three_archives()
@@ -57,6 +57,14 @@ test "cheap archives that seem to have nothing don't crowd out an unsampled one"
   plan = catalog.plan(Query("comet"), 400)
   expect plan.requests[0] == Request { source: "attic", results: 100, cost: 2 }
   expect plan.requests.size == 399
+}
+
+test "a budget that only just reaches a costly best source goes to it, for a single result" {
+  var catalog = Catalog()
+  add_archive(edit catalog, "a", hits: 10, terms: Terms { ..usual, cost_per_query: 60 })
+  add_archive(edit catalog, "b", hits: 9)
+  expect asked(catalog.plan(Query("flood"), 60)) == "b=50 for 60"
+  expect asked(catalog.plan(Query("flood"), 61)) == "a=1 for 61"
 }
 
 expect Catalog().plan(Query("flood"), 10)

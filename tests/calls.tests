@@ -5,7 +5,7 @@ import scout {
   Catalog, Document, DuplicateSource, Matching, Misleading, NoSuchSource, Outcome, Plan, Query,
   Terms,
 }
-import ./helpers { order, reloaded, three_archives }
+import ./helpers { add_archive, asked, order, reloaded, report_each, three_archives, usual }
 import ./plain_catalog { Archive }
 import ./plain_judge
 import ./plain_sampling
@@ -21,11 +21,31 @@ test "a mistaken name is refused, and changes nothing" {
   expect catalog.plan(Query("flood"), 95) == three_archives().plan(Query("flood"), 95)
 }
 
+test "a name that's taken is refused with a message" {
+  var catalog = Catalog(), message = ""
+  catalog.add_source("a", usual)
+  catalog.add_source("a", usual) catch error { message = "{error}" }
+  expect message == "there's already a source named a"
+}
+
 test "a removed source is gone, and the others keep their order" {
   var catalog = three_archives()
   catalog.remove_source("parish")
   expect catalog.source_names() == ["state", "attic"]
   expect order(catalog.plan(Query("flood"), 95)) == "state attic"
+}
+
+test "a source that's removed and added again starts afresh, and comes last" {
+  var catalog = Catalog()
+  add_archive(edit catalog, "a", hits: 30, text: "flood river dam")
+  catalog.add_source("b", usual)
+  report_each(edit catalog, "a", "flood river dam", :total(0))
+  catalog.set_available("a", false)
+  catalog.remove_source("a")
+  catalog.add_source("a", usual)
+  expect catalog.source_names() == ["b", "a"]
+  expect catalog.size_of("a") == :unknown and catalog.misleading().is_empty()
+  expect asked(catalog.plan(Query("flood"), 100)) == "b=40 a=40 for 100"
 }
 
 // With so few names, ids and words, calls often meet. "attic" isn't in the catalog at first.

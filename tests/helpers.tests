@@ -77,6 +77,19 @@ pub fn asked(plan: Plan) -> Text { "{requests_text(plan.requests)} for {plan.cos
 
 pub fn order(plan: Plan) -> Text { plan.ranking.map(prospect => prospect.source).join(" ") }
 
+// A sampling plan, with a line for each entry, one for the total, and one for each source that
+// waits.
+pub fn sampling_lines(catalog: Catalog, budget: Int, sample_size: Int = 100) -> List<Text> {
+  plan = catalog.plan_sampling(budget, sample_size)
+  var lines = plan.entries.map(each => {
+    "{each.source} {each.reason.name}: {each.samples} of {each.documents_each} for {each.cost}"
+  })
+
+  lines.push("total {plan.cost}")
+  for each in plan.waiting { lines.push("{each.source} {each.reason.name}: waits") }
+  lines
+}
+
 // An archive to search for "flood". Its query often costs much of a small budget, so that places go
 // unused, and its results may be free. It may be unsampled, or have no stated size.
 pub fn draw_archive(edit rng: random.Rng, name: Str, most_hits: Int, most_results: Int) -> Archive {

@@ -35,3 +35,24 @@ test "a voicing mark has to match" {
   expect hits("ト\u{309a}", "ト゜") == 30 and hits("ト\u{309a}", "ト") == 0
   expect hits("flood゛warning", "flood") == 30
 }
+
+test "case is ignored in Russian, but й isn't и" {
+  expect hits("мой", "МОЙ") == 30 and hits("мой", "мои") == 0
+}
+
+test "a footnote's digit joins its word" {
+  expect hits("flood¹", "flood1") == 30 and hits("flood¹", "flood") == 0
+}
+
+test "Thai isn't split into words, and a Korean particle is part of its word" {
+  expect hits("น้ำท่วมใหญ่", "น้ำท่วมใหญ่") == 30 and hits("น้ำท่วมใหญ่", "น้ำท่วม") == 0
+  expect hits("홍수가", "홍수") == 0
+}
+
+test "a mark in a romanized name can count as a letter" {
+  expect hits("Qur\u{2be}ān", "quran") == 0
+}
+
+test "the kana of a query may be anywhere in a document" {
+  expect hits("イスとスープ", "スイス") == 30
+}

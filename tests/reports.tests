@@ -1,8 +1,11 @@
 // Which reports make a sample misleading: examples, and then drawn series against a plain model.
 
 import random
-import scout { Bias, Catalog, Document, Misleading, Outcome, Plan, Query, Terms }
-import ./helpers { add_archive, bias_of, flood_documents, reloaded, report_each, three_archives }
+import scout { Bias, Catalog, Document, Estimate, Misleading, Outcome, Plan, Query, Terms }
+import ./helpers {
+  add_archive, asked, bias_of, flood_documents, order, reloaded, report_each, sampling_lines,
+  three_archives,
+}
 import ./plain_judge { Report }
 
 test "a sample that searches contradict is reported until it's replaced, and keeps its rank" {
@@ -21,6 +24,27 @@ test "a sample that searches contradict is reported until it's replaced, and kee
   catalog.forget_samples("state")
   catalog.add_sample("state", flood_documents(0, 100, 50))
   expect catalog.misleading().is_empty()
+}
+
+test "reports count while a source is unavailable, and adding a sample doesn't clear them" {
+  var catalog = Catalog()
+  add_archive(edit catalog, "a", hits: 30, text: "flood river dam")
+  add_archive(edit catalog, "b", hits: 10)
+  catalog.set_available("a", false)
+  report_each(edit catalog, "a", "flood river dam", :total(0))
+  listed: List<Misleading> = [Misleading { source: "a", bias: :overstates }]
+  expect catalog.misleading() == listed
+  expect asked(catalog.plan(Query("flood"), 100)) == "b=50 for 60"
+  expect sampling_lines(catalog, 120) == ["b thin: 1 of 100 for 120", "total 120"]
+
+  catalog.set_available("a", true)
+  expect asked(catalog.plan(Query("flood"), 100)) == "a=50 b=30 for 100"
+  expect sampling_lines(catalog, 120) == ["a misleading: 1 of 100 for 120", "total 120"]
+
+  catalog.add_sample("a", List.filled_by(100, at => Document { id: "new {at}", text: "harvest" }))
+  plan = catalog.plan(Query("flood"), 100)
+  expect order(plan) == "a b" and plan.misleading == listed
+  expect plan.ranking[0].forecast == :estimated(Estimate { hits: 30, sampled: 200, answers: 1500 })
 }
 
 test "an archive that returns all that its terms allow hasn't contradicted its sample" {

@@ -4,7 +4,7 @@
 import bytes
 import random
 import scout { Catalog, Document, Query, SamplingEntry, SamplingPlan, SamplingReason, Terms }
-import ./helpers { bias_of, catalog_of, reloaded, report_each, usual }
+import ./helpers { bias_of, catalog_of, reloaded, report_each, sampling_lines, usual }
 import ./plain_catalog { Archive }
 import ./plain_sampling
 
@@ -36,18 +36,6 @@ fn Catalog.add_sampled(edit self, name: Str, size: Int?, seen: Int = 100, terms:
   @draw(name, 0, seen)
 }
 
-// A line for each entry, one for the total, and one for each source that waits.
-fn Catalog.lines(self, budget: Int, sample_size: Int = 100) -> List<Text> {
-  plan = @plan_sampling(budget, sample_size)
-  var lines = plan.entries.map(each => {
-    "{each.source} {each.reason.name}: {each.samples} of {each.documents_each} for {each.cost}"
-  })
-
-  lines.push("total {plan.cost}")
-  for each in plan.waiting { lines.push("{each.source} {each.reason.name}: waits") }
-  lines
-}
-
 expect Catalog().plan_sampling(1000) == SamplingPlan { entries: [], cost: 0, waiting: [] }
 
 test "a sample has 100 documents by default" {
@@ -65,21 +53,21 @@ test "unknown sources go by size, and one with no stated size gets two samples o
   catalog.add("d", 0)
   catalog.add("e", none)
   catalog.set_available("e", false)
-  expect catalog.lines(1000) == [
+  expect sampling_lines(catalog, 1000) == [
     "b unknown: 2 of 100 for 240",
     "a unknown: 1 of 100 for 120",
     "c unknown: 1 of 30 for 40",
     "d unknown: 1 of 1 for 11",
     "total 411",
   ]
-  expect catalog.lines(239) == [
+  expect sampling_lines(catalog, 239) == [
     "a unknown: 1 of 100 for 120",
     "c unknown: 1 of 30 for 40",
     "d unknown: 1 of 1 for 11",
     "total 171",
     "b unknown: waits",
   ]
-  expect catalog.lines(0)
+  expect sampling_lines(catalog, 0)
     == ["total 0", "b unknown: waits", "a unknown: waits", "c unknown: waits", "d unknown: waits"]
 }
 
@@ -93,8 +81,9 @@ test "an unknown size goes before the largest that can be stated, and ties go to
 test "part of a page costs a whole query" {
   var catalog = Catalog()
   catalog.add("a", 5000)
-  expect catalog.lines(131, sample_size: 101) == ["a unknown: 1 of 101 for 131", "total 131"]
-  expect catalog.lines(130, sample_size: 101) == ["total 0", "a unknown: waits"]
+  expect sampling_lines(catalog, 131, sample_size: 101)
+    == ["a unknown: 1 of 101 for 131", "total 131"]
+  expect sampling_lines(catalog, 130, sample_size: 101) == ["total 0", "a unknown: waits"]
 }
 
 test "a source that costs more than the largest budget waits" {
@@ -105,13 +94,13 @@ test "a source that costs more than the largest budget waits" {
 
   var catalog = Catalog()
   catalog.add("a", none, terms)
-  expect catalog.lines(largest, sample_size) == ["total 0", "a unknown: waits"]
+  expect sampling_lines(catalog, largest, sample_size) == ["total 0", "a unknown: waits"]
 }
 
 test "the largest sample can spend all of the largest budget" {
   var catalog = Catalog()
   catalog.add("a", largest, Terms { cost_per_query: 0, cost_per_result: 1 })
-  expect catalog.lines(largest, sample_size: largest)
+  expect sampling_lines(catalog, largest, sample_size: largest)
     == ["a unknown: 1 of {largest} for {largest}", "total {largest}"]
 }
 
@@ -119,7 +108,7 @@ test "an empty archive stays unknown, and keeps being offered" {
   var catalog = Catalog()
   catalog.add("a", 0)
   catalog.add_sample("a", [])
-  expect catalog.lines(1000) == ["a unknown: 1 of 1 for 11", "total 11"]
+  expect sampling_lines(catalog, 1000) == ["a unknown: 1 of 1 for 11", "total 11"]
 }
 
 test "a misleading source is sampled afresh, after the unknown ones" {
@@ -128,12 +117,12 @@ test "a misleading source is sampled afresh, after the unknown ones" {
   report_each(edit catalog, "m", "ash elm oak", :total(100))
   catalog.add("u", 1000)
   unknown = "u unknown: 1 of 100 for 120"
-  expect catalog.lines(1000) == [unknown, "m misleading: 1 of 100 for 120", "total 240"]
-  expect catalog.lines(120) == [unknown, "total 120", "m misleading: waits"]
+  expect sampling_lines(catalog, 1000) == [unknown, "m misleading: 1 of 100 for 120", "total 240"]
+  expect sampling_lines(catalog, 120) == [unknown, "total 120", "m misleading: waits"]
 
   catalog.set_size("m", none)
-  expect catalog.lines(1000) == [unknown, "m misleading: 2 of 100 for 240", "total 360"]
-  expect catalog.lines(359) == [unknown, "total 120", "m misleading: waits"]
+  expect sampling_lines(catalog, 1000) == [unknown, "m misleading: 2 of 100 for 240", "total 360"]
+  expect sampling_lines(catalog, 359) == [unknown, "total 120", "m misleading: waits"]
 }
 
 test "misleading sources go by their present sizes, whether stated or estimated" {
@@ -143,7 +132,7 @@ test "misleading sources go by their present sizes, whether stated or estimated"
   catalog.add_estimated("at_least_10000", repeats: 0)
   catalog.add_sampled("stated", 5000)
   for name in catalog.source_names() { report_each(edit catalog, name, "ash elm oak", :total(0)) }
-  expect catalog.lines(1000) == [
+  expect sampling_lines(catalog, 1000) == [
     "at_least_10000 misleading: 2 of 100 for 240",
     "stated misleading: 1 of 100 for 120",
     "outgrown misleading: 1 of 30 for 40",
@@ -160,7 +149,7 @@ test "a source that understates is only unsure if it has few repeats, and doesn'
   }
 
   report_each(edit catalog, "both", "ash elm oak", :total(0))
-  expect catalog.lines(0)
+  expect sampling_lines(catalog, 0)
     == ["total 0", "both misleading: waits", "enough misleading: waits", "few unsure: waits"]
 }
 
@@ -171,7 +160,7 @@ test "unsure sources that have had one sample go first, and then the thinnest" {
   catalog.add_sampled("once", none, seen: 5)
   catalog.add_sample("once", [])
   catalog.add_sampled("also_once", none)
-  expect catalog.lines(360) == [
+  expect sampling_lines(catalog, 360) == [
     "once unsure: 1 of 100 for 120",
     "also_once unsure: 1 of 100 for 120",
     "two unsure: 1 of 100 for 120",
@@ -183,8 +172,9 @@ test "unsure sources that have had one sample go first, and then the thinnest" {
 test "spare budget goes to the thinnest source, for up to ten samples" {
   var catalog = Catalog()
   for (name, size) in [("a", 10_000), ("b", 3000), ("c", 100)] { catalog.add_sampled(name, size) }
-  expect catalog.lines(600) == ["a thin: 4 of 100 for 480", "b thin: 1 of 100 for 120", "total 600"]
-  expect catalog.lines(5000)
+  expect sampling_lines(catalog, 600)
+    == ["a thin: 4 of 100 for 480", "b thin: 1 of 100 for 120", "total 600"]
+  expect sampling_lines(catalog, 5000)
     == ["a thin: 10 of 100 for 1200", "b thin: 10 of 100 for 1200", "total 2400"]
 }
 
@@ -192,7 +182,7 @@ test "a free source is only sampled until the plan covers its size" {
   var catalog = Catalog()
   catalog.add_sampled("a", 250, terms: free)
   catalog.add_sampled("b", 150, seen: 199, terms: free)
-  expect catalog.lines(0) == ["a thin: 2 of 100 for 0", "total 0"]
+  expect sampling_lines(catalog, 0) == ["a thin: 2 of 100 for 0", "total 0"]
 }
 
 test "unsure sources get one sample each, and then compete with the thin ones" {
@@ -204,10 +194,10 @@ test "unsure sources get one sample each, and then compete with the thin ones" {
   if each(false, true) { catalog = reloaded(catalog) }
 
   p = "p unsure: 1 of 100 for 120"
-  expect catalog.lines(120) == [p, "total 120", "q unsure: waits"]
-  expect catalog.lines(480)
+  expect sampling_lines(catalog, 120) == [p, "total 120", "q unsure: waits"]
+  expect sampling_lines(catalog, 480)
     == [p, "q unsure: 1 of 100 for 120", "t thin: 2 of 100 for 240", "total 480"]
-  expect catalog.lines(5000) == [
+  expect sampling_lines(catalog, 5000) == [
     p,
     "q unsure: 9 of 100 for 1080",
     "t thin: 10 of 100 for 1200",
@@ -221,10 +211,10 @@ test "a source that understates keeps its samples until its size is stated" {
   catalog.add_estimated("a", repeats: 0)
   report_each(edit catalog, "a", "fir yew box", :total(50_000))
   expect bias_of(catalog) == :understates
-  expect catalog.lines(360) == ["a unsure: 3 of 100 for 360", "total 360"]
+  expect sampling_lines(catalog, 360) == ["a unsure: 3 of 100 for 360", "total 360"]
 
   catalog.set_size("a", 1_000_000)
-  expect catalog.lines(360) == ["a misleading: 1 of 100 for 120", "total 120"]
+  expect sampling_lines(catalog, 360) == ["a misleading: 1 of 100 for 120", "total 120"]
 }
 
 test "a thin source that's too costly is passed over and doesn't wait, and planning changes nothing" {
@@ -233,7 +223,7 @@ test "a thin source that's too costly is passed over and doesn't wait, and plann
   for name in ["x", "y"] { catalog.add_sampled(name, 1000) }
   saved = bytes.encode(catalog)
   for _ in 0..2 {
-    expect catalog.lines(400)
+    expect sampling_lines(catalog, 400)
       == ["x thin: 2 of 100 for 240", "y thin: 1 of 100 for 120", "total 360"]
   }
 
@@ -244,7 +234,8 @@ test "a tie in thinness goes to the source that was added first, not the one cho
   var catalog = Catalog()
   catalog.add_sampled("a", 1000)
   catalog.add_sampled("b", 2000)
-  expect catalog.lines(240) == ["b thin: 1 of 100 for 120", "a thin: 1 of 100 for 120", "total 240"]
+  expect sampling_lines(catalog, 240)
+    == ["b thin: 1 of 100 for 120", "a thin: 1 of 100 for 120", "total 240"]
 }
 
 test "thinness is compared exactly, even for the largest sizes and samples" {
@@ -253,18 +244,56 @@ test "thinness is compared exactly, even for the largest sizes and samples" {
   catalog.add_sampled("a", largest - 1, terms: terms)
   catalog.add_sampled("b", largest, terms: terms)
   third = largest / 3
-  expect catalog.lines(3, sample_size: third)
+  expect sampling_lines(catalog, 3, sample_size: third)
     == ["b thin: 2 of {third} for 2", "a thin: 1 of {third} for 1", "total 3"]
-  expect catalog.lines(largest, sample_size: largest)
+  expect sampling_lines(catalog, largest, sample_size: largest)
     == ["b thin: 1 of {largest} for 1", "a thin: 1 of {largest - 1} for 1", "total 2"]
 }
 
 test "a stated size that's too low stops further sampling until it's corrected" {
   var catalog = Catalog()
   catalog.add_sampled("a", 100)
-  expect catalog.lines(120) == ["total 0"]
+  expect sampling_lines(catalog, 120) == ["total 0"]
   catalog.set_size("a", 5000)
-  expect catalog.lines(120) == ["a thin: 1 of 100 for 120", "total 120"]
+  expect sampling_lines(catalog, 120) == ["a thin: 1 of 100 for 120", "total 120"]
+}
+
+test "a stated size replaces the estimate while it's given, and a retried sample shrinks that" {
+  var catalog = Catalog()
+  catalog.add_estimated("a", repeats: 1)
+  expect catalog.size_of("a") == :about(5000)
+  expect sampling_lines(catalog, 120) == ["a unsure: 1 of 100 for 120", "total 120"]
+
+  catalog.set_size("a", 150)
+  expect catalog.size_of("a") == :at_least(199) and sampling_lines(catalog, 120) == ["total 0"]
+
+  catalog.set_size("a", none)
+  expect catalog.size_of("a") == :about(5000)
+
+  catalog.draw("a", 99, 199)
+  expect catalog.size_of("a") == :about(293)
+  expect sampling_lines(catalog, 120) == ["a thin: 1 of 100 for 120", "total 120"]
+}
+
+test "an archive that has all been seen isn't sampled again until a larger size is stated" {
+  var catalog = Catalog()
+  catalog.add_sampled("a", none, seen: 300)
+  catalog.draw("a", 0, 300)
+  expect catalog.size_of("a") == :about(300) and sampling_lines(catalog, 1000) == ["total 0"]
+
+  catalog.set_size("a", 100_000)
+  expect sampling_lines(catalog, 1000) == ["a thin: 8 of 100 for 960", "total 960"]
+}
+
+test "a stated size that's too high takes the sampling budget until it's corrected" {
+  var catalog = Catalog()
+  catalog.add("a", 1_000_000)
+  for _ in 0..3 { catalog.draw("a", 0, 1000) }
+  catalog.add_sampled("b", 10_000)
+  expect sampling_lines(catalog, 1200) == ["a thin: 10 of 100 for 1200", "total 1200"]
+
+  catalog.set_size("a", 1000)
+  expect sampling_lines(catalog, 1200) == ["b thin: 10 of 100 for 1200", "total 1200"]
 }
 
 test "rounds of planning, drawing and adding replace a misleading sample, and find each size" {
