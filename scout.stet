@@ -210,9 +210,10 @@ pub fn Catalog.plan(self, query: Query, budget: Count, max_sources: Count? = non
 
   // The requests follow from the ranking that's returned with them.
   spec places = max_sources else @sources.size
-  spec eligible = requests.eligible(result.ranking, budget)
-  spec considered = requests.considered(eligible, places)
-  spec placed = requests.placed(result.requests, eligible, places)
+  spec has_hits = requests.has_hits_in_reach(result.ranking, budget)
+  spec candidates = requests.candidates_in(result.ranking, budget, has_hits)
+  spec considered = requests.considered_of(candidates, places)
+  spec placed = requests.placed_of(result.requests, candidates, places)
   claim placed.size >= considered.size
   claim requests.wastes_no_place(result.requests, result.ranking, budget, places)
   claim requests.fills(result.requests, placed, budget)
@@ -228,10 +229,10 @@ pub fn Catalog.plan(self, query: Query, budget: Count, max_sources: Count? = non
   claim @is_judged_by(result.misleading)
 
   ranked = @rank(query)
-  chosen = requests.choose(ranked, budget, max_sources else ranked.size)
+  planned = requests.choose(ranked, budget, max_sources else ranked.size)
   Plan {
-    cost: chosen.sum(request => request.cost),
-    requests: chosen,
+    cost: planned.sum(request => request.cost),
+    requests: planned,
     ranking: ranked,
     misleading: @misleading(),
   }
@@ -267,7 +268,7 @@ pub fn Catalog.plan_with_home(
   }
 
   claim if succeeds {
-    requests.asks_only_the_eligible(result.requests, result.ranking, home, budget)
+    requests.asks_only_candidates(result.requests, result.ranking, home, budget)
   }
 
   spec limit = max_sources else @sources.size
@@ -294,8 +295,8 @@ pub fn Catalog.plan_with_home(
   usual = @plan(query, budget, max_sources)
   at = usual.ranking.find_where(each => each.source == home) else fail NoSuchSource { name: home }
   places = max_sources else usual.ranking.size
-  chosen = requests.with_home(usual.requests, usual.ranking, at, budget, places)
-  Plan { ..usual, cost: chosen.sum(request => request.cost), requests: chosen }
+  planned = requests.with_home(usual.requests, usual.ranking, at, budget, places)
+  Plan { ..usual, cost: planned.sum(request => request.cost), requests: planned }
 }
 
 // Says what a source really had for a query, so that its sample can be judged.

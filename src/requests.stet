@@ -1,4 +1,12 @@
 // Turns a ranking into requests: which sources to ask, and for how many results.
+//
+// The code, the rules and the proofs share these words:
+// - A source is *in reach* if it's available, and the budget could buy a result from it.
+// - A plan *has hits* to go by if the sample of any source in reach has one.
+// - The *candidates* are the sources that may be asked. That's those in reach, but if the plan has
+//   hits, not those that *seem empty* because their samples have none.
+// - A plan has `max_sources` *places*. The first that many candidates are *considered*, and share
+//   the budget. A place that they don't use passes down, and all who had one are *placed*.
 
 part requests_home, requests_proofs, requests_rules
 
@@ -21,14 +29,14 @@ pub fn choose(ranked: [Prospect], budget: Count, max_sources: Count) -> List<Req
   claim passes_nobody_over(result, ranked)
   claim wastes_no_place(result, ranked, budget, max_sources)
 
-  spec all = eligible(ranked, budget)
-  spec first = considered(all, max_sources)
-  spec listed = placed(result, all, max_sources)
-  claim listed.size >= first.size
-  claim fills(result, listed, budget)
-  claim follows_ranking(result, listed)
-  claim puts_the_unknown_first(result, listed, budget)
-  claim serves_the_best(result, first, first.map(each => worth(each, ranked, budget)))
+  spec candidates = candidates_in(ranked, budget, has_hits_in_reach(ranked, budget))
+  spec considered = considered_of(candidates, max_sources)
+  spec placed = placed_of(result, candidates, max_sources)
+  claim placed.size >= considered.size
+  claim fills(result, placed, budget)
+  claim follows_ranking(result, placed)
+  claim puts_the_unknown_first(result, placed, budget)
+  claim serves_the_best(result, considered, considered.map(each => worth(each, ranked, budget)))
   claim tries_the_unknown(result, ranked, budget) or result.size == max_sources < ranked.size
   claim every request in result {
     any prospect in ranked { is_allowed(request, prospect) }
@@ -36,43 +44,41 @@ pub fn choose(ranked: [Prospect], budget: Count, max_sources: Count) -> List<Req
 
   claim result.is_empty() == (max_sources == 0 or not ranked.any(each => is_in_reach(each, budget)))
 
-  requests = spend(ranked, budget, max_sources, is_blind: not can_ask_any_with_hits(ranked, budget))
+  requests = spend(ranked, budget, max_sources, has_hits: can_ask_any_with_hits(ranked, budget))
   proof ranking_is_served(requests, ranked, budget, max_sources)
   requests
 }
 
-// A small sample misses most rare topics. So if none has a hit, the plan `is_blind`: there's
-// nothing to weigh the sources by, but that's no reason to ask nobody.
-fn spend(ranked: [Prospect], budget: Count, max_sources: Count, is_blind: Bool) -> List<Request> {
+// A small sample misses most rare topics. A plan that has no hits has nothing to weigh the sources
+// by, but that's no reason to ask nobody, so it weighs them equally.
+fn spend(ranked: [Prospect], budget: Count, max_sources: Count, has_hits: Bool) -> List<Request> {
   proved require ranked.all_distinct(prospect => prospect.source)
   proved require is_by_expected_answers(ranked, mean_answers(ranked))
 
   claim keeps_to_limits(result, ranked, budget, max_sources)
 
-  spec all = candidates(ranked, budget, not is_blind)
-  spec first = considered(all, max_sources)
-  spec listed = placed(result, all, max_sources)
-  claim listed.size >= first.size and result.is_empty() == first.is_empty()
-  claim fills(result, listed, budget)
-  claim follows_ranking(result, listed)
-  claim puts_the_unknown_first(result, listed, budget)
-  claim if is_blind == not has_hits_in_reach(ranked, budget) {
-    serves_the_best(result, first, first.map(each => worth(each, ranked, budget)))
+  spec considered = considered_of(candidates_in(ranked, budget, has_hits), max_sources)
+  spec placed = placed_of(result, candidates_in(ranked, budget, has_hits), max_sources)
+  claim placed.size >= considered.size and result.is_empty() == considered.is_empty()
+  claim fills(result, placed, budget)
+  claim follows_ranking(result, placed)
+  claim puts_the_unknown_first(result, placed, budget)
+  claim if has_hits == has_hits_in_reach(ranked, budget) {
+    serves_the_best(result, considered, considered.map(each => worth(each, ranked, budget)))
   }
 
-  chosen = shortlist(ranked, budget, is_blind)
+  candidates = find_candidates(ranked, budget, has_hits)
   typical = typical_answers(ranked)
-  bids = chosen.map(each => bid(each, if is_blind { 1 } else { each.weight(typical) }))
-  prove if is_blind == not has_hits_in_reach(ranked, budget) {
-    every at, each in chosen { bids[at].weight == worth(each, ranked, budget) }
+  bids = candidates.map(each => bid(each, if has_hits { each.weight(typical) } else { 1 }))
+  prove if has_hits == has_hits_in_reach(ranked, budget) {
+    every at, each in candidates { bids[at].weight == worth(each, ranked, budget) }
   }
 
-  fund(chosen, bids, budget, max_sources)
+  fund(candidates, bids, budget, max_sources)
 }
 
-// The sources that can be asked. Those with no hits are only wanted if `is_blind`.
-fn shortlist(ranked: [Prospect], budget: Count, is_blind: Bool) -> List<Prospect> {
-  claim result == candidates(ranked, budget, not is_blind)
+fn find_candidates(ranked: [Prospect], budget: Count, has_hits: Bool) -> List<Prospect> {
+  claim result == candidates_in(ranked, budget, has_hits)
   claim if is_by_expected_answers(ranked, mean_answers(ranked)) {
     is_by_expected_answers(result, mean_answers(ranked))
   }
@@ -80,27 +86,26 @@ fn shortlist(ranked: [Prospect], budget: Count, is_blind: Bool) -> List<Prospect
   claim if ranked.all_distinct(each => each.source) { result.all_distinct(each => each.source) }
   claim every prospect in result { ranked.has(prospect) and is_in_reach(prospect, budget) }
   claim if result.is_empty() {
-    every each in ranked {
-      not (is_in_reach(each, budget) and (is_blind or hits(each) != 0))
-    }
+    every each in ranked { not is_candidate(each, budget, has_hits) }
   }
 
-  ranked.filter(prospect => can_ask(prospect, budget) and (is_blind or hits(prospect) != 0))
+  ranked.filter(prospect => can_ask(prospect, budget) and not is_ruled_out(prospect, has_hits))
 }
 
-fn fund(chosen: [Prospect], bids: [Bid], budget: Count, max_sources: Count) -> List<Request> {
-  proved require bids.size == chosen.size and chosen.all_distinct(prospect => prospect.source)
+fn fund(candidates: [Prospect], bids: [Bid], budget: Count, max_sources: Count) -> List<Request> {
+  proved require bids.size == candidates.size
+    and candidates.all_distinct(prospect => prospect.source)
   proved require every i in 0..bids.size {
     every j in i + 1..bids.size { bids[i].weight >= bids[j].weight }
   }
 
-  proved require every i in 0..chosen.size {
-    every j in i + 1..chosen.size {
-      if seems_empty(chosen[i]) { seems_empty(chosen[j]) }
+  proved require every i in 0..candidates.size {
+    every j in i + 1..candidates.size {
+      if seems_empty(candidates[i]) { seems_empty(candidates[j]) }
     }
   }
 
-  proved require every at, each in chosen {
+  proved require every at, each in candidates {
     is_in_reach(each, budget)
       and bids[at].terms == each.terms
       and 1 <= bids[at].most <= each.terms.max_results
@@ -109,20 +114,20 @@ fn fund(chosen: [Prospect], bids: [Bid], budget: Count, max_sources: Count) -> L
 
   claim result.sum(request => request.cost) <= budget
 
-  spec first = considered(chosen, max_sources)
-  spec listed = placed(result, chosen, max_sources)
-  claim listed.size >= first.size
-  claim fills(result, listed, budget)
-  claim follows_ranking(result, listed)
-  claim puts_the_unknown_first(result, listed, budget)
-  claim serves_the_best(result, first, bids[..first.size].map(each => Int(each.weight)))
-  claim result.size <= max_sources and result.is_empty() == first.is_empty()
+  spec considered = considered_of(candidates, max_sources)
+  spec placed = placed_of(result, candidates, max_sources)
+  claim placed.size >= considered.size
+  claim fills(result, placed, budget)
+  claim follows_ranking(result, placed)
+  claim puts_the_unknown_first(result, placed, budget)
+  claim serves_the_best(result, considered, bids[..considered.size].map(each => Int(each.weight)))
+  claim result.size <= max_sources and result.is_empty() == considered.is_empty()
   claim every request in result {
-    any prospect in chosen { is_allowed(request, prospect) }
+    any prospect in candidates { is_allowed(request, prospect) }
   }
 
   // Sources with no hits mustn't crowd out the unknown ones, which are all that rank above them.
-  favored = chosen.find_where(prospect => hits(prospect) == 0) else 0
+  favored = candidates.find_where(prospect => hits(prospect) == 0) else 0
   granted = shares.allot(bids, budget, max_sources, favored)
   var requests = List<Request>()
   for at, results in granted {
@@ -130,23 +135,30 @@ fn fund(chosen: [Prospect], bids: [Bid], budget: Count, max_sources: Count) -> L
     invariant requests.size == shares.places_used(granted[..at])
       and requests.all_distinct(request => request.source)
     invariant every request in requests {
-      any i in 0..at { is_allowed(request, chosen[i]) }
+      any i in 0..at { is_allowed(request, candidates[i]) }
     }
 
-    invariant every i, prospect in chosen {
+    invariant every i, prospect in candidates {
       results_from(requests, prospect) == if i < at { granted[i] } else { 0 }
     }
 
     if results == 0 { continue }
-    Prospect { source, terms, .. } = chosen[at]
+    Prospect { source, terms, .. } = candidates[at]
     prove terms.charge(results) <= budget
     requests.push(Request { source, results, cost: Int(terms.cost(results)) })
   }
 
   spec reached = granted.size
-  prove placed(requests, chosen, max_sources) == chosen[..reached]
+  prove placed_of(requests, candidates, max_sources) == candidates[..reached]
   prove shares.total_cost(bids[..reached], granted) == shares.total_cost(bids, granted)
-  proof unknown_come_first(requests, chosen[..reached], bids[..reached], granted, budget, favored)
+  proof unknown_come_first(
+    requests,
+    candidates[..reached],
+    bids[..reached],
+    granted,
+    budget,
+    favored,
+  )
   requests
 }
 
@@ -167,6 +179,10 @@ fn can_ask(prospect: Prospect, budget: Count) -> Bool {
 fn can_ask_any_with_hits(ranked: [Prospect], budget: Count) -> Bool {
   ranked.any(prospect => can_ask(prospect, budget) and (hits(prospect) else 0) > 0)
 }
+
+// Only a sample can rule a source out. An unsampled one has no count of hits, which isn't the same
+// as a count of 0, so it's never taken to be empty.
+fn is_ruled_out(prospect: Prospect, has_hits: Bool) -> Bool { has_hits and hits(prospect) == 0 }
 
 fn hits(prospect: Prospect) -> Size? {
   if prospect.forecast is :estimated(estimate) { estimate.hits } else { none }

@@ -25,7 +25,7 @@ test "each request says what it costs" {
   ]
 }
 
-test "an unavailable source takes neither budget nor a place on the shortlist" {
+test "an unavailable source takes neither budget nor a place" {
   ranked = [sampled("down", 90, 10_000, is_available: false), sampled("up", 3, 10_000)]
   expect asked(ranked, 50, max_sources: 1) == "up=40"
 }

@@ -15,16 +15,20 @@ pub fn with_home(
   proved require at < ranked.size and ranked.all_distinct(prospect => prospect.source)
   proved require is_by_expected_answers(ranked, mean_answers(ranked))
   proved require keeps_to_limits(usual, ranked, budget, max_sources)
-  proved require fills(usual, placed(usual, eligible(ranked, budget), max_sources), budget)
+  proved require fills(
+    usual,
+    placed_of(usual, candidates_in(ranked, budget, has_hits_in_reach(ranked, budget)), max_sources),
+    budget,
+  )
 
   claim keeps_to_limits(result, ranked, budget, max_sources)
   claim leaves_nothing_usable(result, ranked, ranked[at].source, budget, max_sources)
-  claim asks_only_the_eligible(result, ranked, ranked[at].source, budget)
+  claim asks_only_candidates(result, ranked, ranked[at].source, budget)
   claim serves_the_home(result, usual, ranked[at], budget, max_sources)
 
   home = ranked[at]
-  spec is_picky = has_hits_in_reach(ranked, budget)
-  proof nothing_usable_is_left(usual, ranked, home.source, budget, max_sources, is_picky)
+  spec has_hits = has_hits_in_reach(ranked, budget)
+  proof nothing_usable_is_left(usual, ranked, home.source, budget, max_sources, has_hits)
   if max_sources == 0 or not can_ask(home, budget) { return copy usual }
 
   page = first_page(home, budget)
@@ -61,7 +65,7 @@ fn make_room(
 
   claim keeps_to_limits(result, ranked, budget, max_sources)
   claim leaves_nothing_usable(result, ranked, ranked[at].source, budget, max_sources)
-  claim asks_only_the_eligible(result, ranked, ranked[at].source, budget)
+  claim asks_only_candidates(result, ranked, ranked[at].source, budget)
   claim page <= results_from(result, ranked[at]) <= useful_results(ranked[at])
 
   home = ranked[at]
@@ -69,10 +73,10 @@ fn make_room(
   others = without_home(ranked, at)
 
   // This goes by the whole budget and every source, as in the usual plan.
-  is_blind = not can_ask_any_with_hits(ranked, budget)
-  var requests = spend(others, rest, max_sources - 1, is_blind)
-  proof nothing_usable_is_left(requests, others, home.source, rest, max_sources - 1, not is_blind)
-  results = if takes_spare_budget(home, is_blind) {
+  has_hits = can_ask_any_with_hits(ranked, budget)
+  var requests = spend(others, rest, max_sources - 1, has_hits)
+  proof nothing_usable_is_left(requests, others, home.source, rest, max_sources - 1, has_hits)
+  results = if takes_spare_budget(home, has_hits) {
     most_results(home, budget - requests.sum(request => request.cost))
   } else {
     page
@@ -96,10 +100,10 @@ fn most_results(prospect: Prospect, budget: Count) -> Count {
   shares.most_affordable(bid(prospect, weight: 1), budget)
 }
 
-// Budget mustn't be left unspent while a source that's considered could use it. That's the only
+// Budget mustn't be left unspent while a candidate could use it. That's the only
 // reason to go beyond the first page, and results that are free use none.
-fn takes_spare_budget(home: Prospect, is_blind: Bool) -> Bool {
-  home.terms.cost_per_result > 0 and (is_blind or hits(home) != 0)
+fn takes_spare_budget(home: Prospect, has_hits: Bool) -> Bool {
+  home.terms.cost_per_result > 0 and not is_ruled_out(home, has_hits)
 }
 
 // The home source stays in the ranking, since unknown sources are weighed by the mean of them all.

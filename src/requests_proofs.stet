@@ -8,13 +8,14 @@ proof fn ranking_is_served(
   budget: Count,
   max_sources: Count,
 ) {
-  spec chosen = placed(requests, eligible(ranked, budget), max_sources)
+  spec has_hits = has_hits_in_reach(ranked, budget)
+  spec candidates = candidates_in(ranked, budget, has_hits)
+  spec placed = placed_of(requests, candidates, max_sources)
 
   require ranked.all_distinct(prospect => prospect.source)
   require is_by_expected_answers(ranked, mean_answers(ranked))
-  require fills(requests, chosen, budget), follows_ranking(requests, chosen)
-  require requests.size <= max_sources,
-    chosen.size >= considered(eligible(ranked, budget), max_sources).size
+  require fills(requests, placed, budget), follows_ranking(requests, placed)
+  require requests.size <= max_sources, placed.size >= considered_of(candidates, max_sources).size
 
   claim passes_nobody_over(requests, ranked)
   claim wastes_no_place(requests, ranked, budget, max_sources)
@@ -27,15 +28,12 @@ proof fn ranking_is_served(
       }
     }
   } by {
-    not_passed_over(requests, ranked, budget, chosen.size, i, j)
+    not_passed_over(requests, ranked, budget, placed.size, i, j)
   }
 
   spec left = budget - requests.sum(request => request.cost)
   prove every each in ranked {
-    if chosen == eligible(ranked, budget)
-        and is_candidate(each, left, has_hits_in_reach(ranked, budget)) {
-      is_asked(requests, each)
-    }
+    if placed == candidates and is_candidate(each, left, has_hits) { is_asked(requests, each) }
   } by {
     affordable_is_asked(requests, ranked, budget, each)
   }
@@ -49,34 +47,35 @@ proof fn not_passed_over(
   i: Int,
   j: Int,
 ) {
-  require 0 <= reached <= eligible(ranked, budget).size
+  spec has_hits = has_hits_in_reach(ranked, budget)
+  spec candidates = candidates_in(ranked, budget, has_hits)
 
-  spec chosen = eligible(ranked, budget)[..reached]
+  require 0 <= reached <= candidates.size
+
+  spec placed = candidates[..reached]
 
   require ranked.all_distinct(prospect => prospect.source)
   require is_by_expected_answers(ranked, mean_answers(ranked))
-  require fills(requests, chosen, budget), follows_ranking(requests, chosen)
+  require fills(requests, placed, budget), follows_ranking(requests, placed)
   require 0 <= i < j < ranked.size
   require is_asked(requests, ranked[j]), is_in_reach(ranked[i], ranked[j].terms.charge(1))
 
   claim is_asked(requests, ranked[i])
 
-  spec is_picky = has_hits_in_reach(ranked, budget)
-  spec all = candidates(ranked, budget, is_picky)
-  spec higher = candidates(ranked[..i], budget, is_picky).size
-  spec lower = candidates(ranked[..j], budget, is_picky).size
-  prove all.all_distinct(prospect => prospect.source)
-  prove chosen.has(ranked[j])
+  spec higher = candidates_in(ranked[..i], budget, has_hits).size
+  spec lower = candidates_in(ranked[..j], budget, has_hits).size
+  prove candidates.all_distinct(prospect => prospect.source)
+  prove placed.has(ranked[j])
 
-  // The lower source is considered, so the higher one is too, and it comes first.
+  // The lower source had a place, so the higher one did too, and it comes first.
   prove if seems_empty(ranked[i]) { seems_empty(ranked[j]) }
-  place_among_candidates(ranked, budget, is_picky, i)
-  prove higher < lower < chosen.size by {
+  place_among_candidates(ranked, budget, has_hits, i)
+  prove higher < lower < placed.size by {
     // A source's place is the number of candidates above it.
-    place_among_candidates(ranked, budget, is_picky, j)
+    place_among_candidates(ranked, budget, has_hits, j)
   }
 
-  prove keeps_up(requests, chosen[higher], chosen[lower])
+  prove keeps_up(requests, placed[higher], placed[lower])
 }
 
 proof fn affordable_is_asked(
@@ -85,10 +84,11 @@ proof fn affordable_is_asked(
   budget: Count,
   prospect: Prospect,
 ) {
+  spec has_hits = has_hits_in_reach(ranked, budget)
   spec left = budget - requests.sum(request => request.cost)
 
-  require fills(requests, eligible(ranked, budget), budget)
-  require ranked.has(prospect), is_candidate(prospect, left, has_hits_in_reach(ranked, budget))
+  require fills(requests, candidates_in(ranked, budget, has_hits), budget)
+  require ranked.has(prospect), is_candidate(prospect, left, has_hits)
 
   claim is_asked(requests, prospect)
 
@@ -97,41 +97,41 @@ proof fn affordable_is_asked(
 
 proof fn unknown_come_first(
   requests: [Request],
-  chosen: [Prospect],
+  placed: [Prospect],
   bids: [Bid],
   granted: [Count],
   budget: Count,
   favored: Size,
 ) {
-  require chosen.size == bids.size == granted.size
+  require placed.size == bids.size == granted.size
   require shares.is_full_division(bids, budget, granted)
   require shares.serves_the_favored(bids, budget, granted, favored)
   require requests.sum(request => request.cost) == shares.total_cost(bids, granted)
-  require every at, each in chosen {
+  require every at, each in placed {
     bids[at].terms == each.terms
       and bids[at].most >= 1
       and results_from(requests, each) == granted[at]
   }
 
-  require if chosen.any(each => seems_empty(each)) {
-    every at, each in chosen { seems_empty(each) == (at >= favored) }
+  require if placed.any(each => seems_empty(each)) {
+    every at, each in placed { seems_empty(each) == (at >= favored) }
   }
 
-  claim puts_the_unknown_first(requests, chosen, budget)
+  claim puts_the_unknown_first(requests, placed, budget)
 
-  prove spent_on_the_empty(requests, chosen)
-    == if chosen.any(each => seems_empty(each)) {
+  prove spent_on_the_empty(requests, placed)
+    == if placed.any(each => seems_empty(each)) {
       shares.spent_on_the_rest(bids, granted, favored)
     } else {
       0
     }
 }
 
-proof fn place_among_candidates(ranked: [Prospect], budget: Int, is_picky: Bool, at: Int) {
-  require 0 <= at < ranked.size, is_candidate(ranked[at], budget, is_picky)
+proof fn place_among_candidates(ranked: [Prospect], budget: Int, has_hits: Bool, at: Int) {
+  require 0 <= at < ranked.size, is_candidate(ranked[at], budget, has_hits)
 
-  spec place = candidates(ranked[..at], budget, is_picky).size
-  claim candidates(ranked, budget, is_picky).get(place) == ranked[at]
+  spec place = candidates_in(ranked[..at], budget, has_hits).size
+  claim candidates_in(ranked, budget, has_hits).get(place) == ranked[at]
 }
 
 proof fn results_are_one_request(requests: [Request], prospect: Prospect) {
@@ -144,32 +144,32 @@ proof fn results_are_one_request(requests: [Request], prospect: Prospect) {
   claim is_asked(requests, prospect) or results_from(requests, prospect) == 0
 }
 
-// An eligible source either had a place, or ranks below all that did.
+// A candidate either had a place, or ranks below all that did.
 proof fn filled_or_crowded_out(
   requests: [Request],
   ranked: [Prospect],
   budget: Count,
   max_sources: Count,
-  is_picky: Bool,
+  has_hits: Bool,
   at: Int,
 ) {
-  spec chosen = placed(requests, candidates(ranked, budget, is_picky), max_sources)
+  spec placed = placed_of(requests, candidates_in(ranked, budget, has_hits), max_sources)
 
   require ranked.all_distinct(prospect => prospect.source)
-  require fills(requests, chosen, budget), requests.size <= max_sources
-  require 0 <= at < ranked.size, is_candidate(ranked[at], budget, is_picky)
+  require fills(requests, placed, budget), requests.size <= max_sources
+  require 0 <= at < ranked.size, is_candidate(ranked[at], budget, has_hits)
 
   spec left = budget - requests.sum(request => request.cost)
   claim is_filled(ranked[at], results_from(requests, ranked[at]), left)
     or (requests.size == max_sources
       and every i in at..ranked.size { not is_asked(requests, ranked[i]) })
 
-  spec place = candidates(ranked[..at], budget, is_picky).size
-  place_among_candidates(ranked, budget, is_picky, at)
+  spec place = candidates_in(ranked[..at], budget, has_hits).size
+  place_among_candidates(ranked, budget, has_hits, at)
   prove every i in at..ranked.size {
-    if is_asked(requests, ranked[i]) { place < chosen.size }
+    if is_asked(requests, ranked[i]) { place < placed.size }
   } by {
-    asked_had_a_place(requests, ranked, budget, is_picky, chosen.size, at, i)
+    asked_had_a_place(requests, ranked, budget, has_hits, placed.size, at, i)
   }
 }
 
@@ -177,19 +177,19 @@ proof fn asked_had_a_place(
   requests: [Request],
   ranked: [Prospect],
   budget: Count,
-  is_picky: Bool,
+  has_hits: Bool,
   reached: Int,
   i: Int,
   j: Int,
 ) {
-  require 0 <= reached <= candidates(ranked, budget, is_picky).size
+  require 0 <= reached <= candidates_in(ranked, budget, has_hits).size
 
-  spec chosen = candidates(ranked, budget, is_picky)[..reached]
+  spec placed = candidates_in(ranked, budget, has_hits)[..reached]
 
-  require ranked.all_distinct(prospect => prospect.source), fills(requests, chosen, budget)
+  require ranked.all_distinct(prospect => prospect.source), fills(requests, placed, budget)
   require 0 <= i <= j < ranked.size, is_asked(requests, ranked[j])
 
-  claim candidates(ranked[..i], budget, is_picky).size < reached
+  claim candidates_in(ranked[..i], budget, has_hits).size < reached
 }
 
 proof fn nothing_usable_is_left(
@@ -198,29 +198,29 @@ proof fn nothing_usable_is_left(
   home: Str,
   budget: Count,
   max_sources: Count,
-  is_picky: Bool,
+  has_hits: Bool,
 ) {
   require ranked.all_distinct(prospect => prospect.source), requests.size <= max_sources
   require fills(
     requests,
-    placed(requests, candidates(ranked, budget, is_picky), max_sources),
+    placed_of(requests, candidates_in(ranked, budget, has_hits), max_sources),
     budget,
   )
 
-  claim fills_the_candidates(requests, ranked, home, budget, max_sources, is_picky)
+  claim fills_the_candidates(requests, ranked, home, budget, max_sources, has_hits)
   claim every each in ranked {
-    if is_asked(requests, each) { is_candidate(each, budget, is_picky) }
+    if is_asked(requests, each) { is_candidate(each, budget, has_hits) }
   }
 
   spec left = budget - requests.sum(request => request.cost)
   prove every at, each in ranked {
-    if is_candidate(each, budget, is_picky) {
+    if is_candidate(each, budget, has_hits) {
       is_filled(each, results_from(requests, each), left)
         or (requests.size == max_sources
           and every i in at..ranked.size { not is_asked(requests, ranked[i]) })
     }
   } by {
-    filled_or_crowded_out(requests, ranked, budget, max_sources, is_picky, at)
+    filled_or_crowded_out(requests, ranked, budget, max_sources, has_hits, at)
   }
 }
 
@@ -240,18 +240,18 @@ proof fn home_is_added(
   require ranked.all_distinct(prospect => prospect.source)
 
   spec home = ranked[at]
-  spec is_picky = has_hits_in_reach(ranked, budget)
+  spec has_hits = has_hits_in_reach(ranked, budget)
   spec left = budget - requests.sum(each => each.cost)
 
   require is_permutation(requests, shared_out + [request]), is_allowed(request, home)
   require keeps_to_limits(shared_out, others, rest, max_sources - 1)
-  require fills_the_candidates(shared_out, others, home.source, rest, max_sources - 1, is_picky)
+  require fills_the_candidates(shared_out, others, home.source, rest, max_sources - 1, has_hits)
   require every each in others {
-    if is_asked(shared_out, each) { is_candidate(each, rest, is_picky) }
+    if is_asked(shared_out, each) { is_candidate(each, rest, has_hits) }
   }
 
   require 0 <= left <= rest - shared_out.sum(each => each.cost)
-  require if is_candidate(home, budget, is_picky) {
+  require if is_candidate(home, budget, has_hits) {
     home.terms.cost_per_result == 0 or is_filled(home, request.results, left)
   } else {
     request.results <= 10
@@ -259,7 +259,7 @@ proof fn home_is_added(
 
   claim keeps_to_limits(requests, ranked, budget, max_sources)
   claim leaves_nothing_usable(requests, ranked, home.source, budget, max_sources)
-  claim asks_only_the_eligible(requests, ranked, home.source, budget)
+  claim asks_only_candidates(requests, ranked, home.source, budget)
   claim results_from(requests, home) == request.results
 
   prove results_from(requests, home) == request.results and is_asked(requests, home)

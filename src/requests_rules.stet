@@ -16,52 +16,52 @@ pub spec fn is_in_reach(prospect: Prospect, budget: Int) -> Bool {
   prospect.is_available and prospect.terms.charge(1) <= budget
 }
 
-// The sources that a plan would consider but for `max_sources`. An unknown source is never left out
-// for want of hits.
-pub spec fn eligible(ranked: [Prospect], budget: Int) -> [Prospect] {
-  candidates(ranked, budget, has_hits_in_reach(ranked, budget))
+// The sources that may be asked, in order of rank.
+pub spec fn candidates_in(ranked: [Prospect], budget: Int, has_hits: Bool) -> [Prospect] {
+  ranked.filter(each => is_candidate(each, budget, has_hits))
 }
 
-// The sources that the budget is divided among.
-pub spec fn considered(all: [Prospect], max_sources: Count) -> [Prospect] {
-  all[..min(all.size, max_sources)]
+spec fn is_candidate(prospect: Prospect, budget: Int, has_hits: Bool) -> Bool {
+  is_in_reach(prospect, budget) and not (has_hits and seems_empty(prospect))
 }
 
-// The sources that had a place, whether or not they used it. That's all of them while a place is
-// free, and otherwise those down to the one that took the last.
-pub spec fn placed(requests: [Request], all: [Prospect], max_sources: Count) -> [Prospect] {
-  if requests.size < max_sources { return all }
-  last = all.find_last_where(each => results_from(requests, each) > 0) else return []
-  all[..last + 1]
-}
-
-spec fn candidates(ranked: [Prospect], budget: Int, is_picky: Bool) -> [Prospect] {
-  ranked.filter(each => is_candidate(each, budget, is_picky))
-}
-
-spec fn is_candidate(prospect: Prospect, budget: Int, is_picky: Bool) -> Bool {
-  is_in_reach(prospect, budget) and not (is_picky and seems_empty(prospect))
-}
-
-spec fn has_hits_in_reach(ranked: [Prospect], budget: Int) -> Bool {
+pub spec fn has_hits_in_reach(ranked: [Prospect], budget: Int) -> Bool {
   any each in ranked {
     is_in_reach(each, budget) and each.forecast is :estimated(estimate) and estimate.hits > 0
   }
 }
 
+// An unsampled source is unknown, and never seems empty.
 spec fn seems_empty(prospect: Prospect) -> Bool {
   prospect.forecast is :estimated(estimate) and estimate.hits == 0
 }
 
-// Only the chosen sources are asked, and only once. Each is asked for all that's useful, unless
+// The candidates that the budget is divided among.
+pub spec fn considered_of(candidates: [Prospect], max_sources: Count) -> [Prospect] {
+  candidates[..min(candidates.size, max_sources)]
+}
+
+// The candidates that had a place, whether or not they used it. That's all of them while a place is
+// free, and otherwise those down to the one that took the last.
+pub spec fn placed_of(
+  requests: [Request],
+  candidates: [Prospect],
+  max_sources: Count,
+) -> [Prospect] {
+  if requests.size < max_sources { return candidates }
+  last = candidates.find_last_where(each => results_from(requests, each) > 0) else return []
+  candidates[..last + 1]
+}
+
+// Only the placed sources are asked, and only once. Each is asked for all that's useful, unless
 // what's left of the budget couldn't buy another result from it.
-pub spec fn fills(requests: [Request], chosen: [Prospect], budget: Int) -> Bool {
+pub spec fn fills(requests: [Request], placed: [Prospect], budget: Int) -> Bool {
   left = budget - requests.sum(request => request.cost)
   requests.all_distinct(request => request.source)
     and (every request in requests {
-      any prospect in chosen { is_allowed(request, prospect) }
+      any prospect in placed { is_allowed(request, prospect) }
     })
-    and every prospect in chosen { is_filled(prospect, results_from(requests, prospect), left) }
+    and every prospect in placed { is_filled(prospect, results_from(requests, prospect), left) }
 }
 
 spec fn is_filled(prospect: Prospect, results: Int, left: Int) -> Bool {
@@ -70,9 +70,9 @@ spec fn is_filled(prospect: Prospect, results: Int, left: Int) -> Bool {
 }
 
 // A source that could use more results keeps up with every source that's ranked below it.
-pub spec fn follows_ranking(requests: [Request], chosen: [Prospect]) -> Bool {
-  every i in 0..chosen.size {
-    every j in i + 1..chosen.size { keeps_up(requests, chosen[i], chosen[j]) }
+pub spec fn follows_ranking(requests: [Request], placed: [Prospect]) -> Bool {
+  every i in 0..placed.size {
+    every j in i + 1..placed.size { keeps_up(requests, placed[i], placed[j]) }
   }
 }
 
@@ -83,11 +83,11 @@ spec fn keeps_up(requests: [Request], higher: Prospect, lower: Prospect) -> Bool
 }
 
 // The first source is asked, or else those that are asked are worth more between them.
-pub spec fn serves_the_best(requests: [Request], chosen: [Prospect], worths: [Int]) -> Bool {
-  if worths.size != chosen.size { return false }
-  best = chosen.first() else return true
-  worth_asked = range_list(0, chosen.size)
-    .sum(at => if results_from(requests, chosen[at]) > 0 { worths[at] } else { 0 })
+pub spec fn serves_the_best(requests: [Request], considered: [Prospect], worths: [Int]) -> Bool {
+  if worths.size != considered.size { return false }
+  best = considered.first() else return true
+  worth_asked = range_list(0, considered.size)
+    .sum(at => if results_from(requests, considered[at]) > 0 { worths[at] } else { 0 })
   results_from(requests, best) > 0 or worth_asked > worths[0]
 }
 
@@ -134,17 +134,17 @@ spec fn tries_the_unknown(requests: [Request], ranked: [Prospect], budget: Int) 
 }
 
 // An unknown source never goes unasked for want of what was spent on sources that seem empty.
-pub spec fn puts_the_unknown_first(requests: [Request], chosen: [Prospect], budget: Int) -> Bool {
+pub spec fn puts_the_unknown_first(requests: [Request], placed: [Prospect], budget: Int) -> Bool {
   left = budget - requests.sum(request => request.cost)
-  spare = left + spent_on_the_empty(requests, chosen)
-  every each in chosen {
+  spare = left + spent_on_the_empty(requests, placed)
+  every each in placed {
     if each.forecast is :unknown and is_in_reach(each, spare) { results_from(requests, each) > 0 }
   }
 }
 
-spec fn spent_on_the_empty(requests: [Request], chosen: [Prospect]) -> Int {
-  range_list(0, chosen.size).sum(at => if seems_empty(chosen[at]) {
-    chosen[at].terms.charge(results_from(requests, chosen[at]))
+spec fn spent_on_the_empty(requests: [Request], placed: [Prospect]) -> Int {
+  range_list(0, placed.size).sum(at => if seems_empty(placed[at]) {
+    placed[at].terms.charge(results_from(requests, placed[at]))
   } else {
     0
   })
@@ -190,7 +190,7 @@ spec fn has_first_page(home: Prospect, results: Int, budget: Int) -> Bool {
 
 // While a source that could be asked has hits, none is asked whose sample has none, apart from the
 // home source for its first page.
-pub spec fn asks_only_the_eligible(
+pub spec fn asks_only_candidates(
   requests: [Request],
   ranked: [Prospect],
   home: Str,
@@ -204,7 +204,7 @@ pub spec fn asks_only_the_eligible(
   }
 }
 
-// What's left of the budget couldn't buy another useful result from any eligible source, unless the
+// What's left of the budget couldn't buy another useful result from any candidate, unless the
 // places all went to higher ones and to the home source. That one may go without free results.
 pub spec fn leaves_nothing_usable(
   requests: [Request],
@@ -229,11 +229,11 @@ spec fn fills_the_candidates(
   home: Str,
   budget: Int,
   max_sources: Count,
-  is_picky: Bool,
+  has_hits: Bool,
 ) -> Bool {
   left = budget - requests.sum(request => request.cost)
   every at, each in ranked {
-    if is_candidate(each, budget, is_picky) {
+    if is_candidate(each, budget, has_hits) {
       is_filled(each, results_from(requests, each), left)
         or if is_asked(requests, each) {
           each.source == home and each.terms.cost_per_result == 0

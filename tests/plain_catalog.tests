@@ -130,13 +130,13 @@ fn divide(
   max_sources: Int?,
   has_hits: Bool,
 ) -> List<Request> {
-  var eligible = in_reach(ranked, budget)
+  var candidates = in_reach(ranked, budget)
   if has_hits {
-    eligible.retain(archive => archive.estimate(query)?.hits != 0)
+    candidates.retain(archive => archive.estimate(query)?.hits != 0)
   }
 
-  places = max_sources else eligible.size
-  considered = eligible.first_items(places)
+  places = max_sources else candidates.size
+  considered = candidates.first_items(places)
   bids = considered.map(archive => Bid {
     terms: archive.terms,
     weight: if has_hits { archive.weight(ranked, query) } else { 1 },
@@ -153,7 +153,7 @@ fn divide(
     }
   }
 
-  for archive in eligible[considered.size..] {
+  for archive in candidates[considered.size..] {
     left = budget - made.sum(request => request.cost)
     var results = archive.most_results(query)
     while plain_shares.cost(archive.terms, results) > left { results -= 1 }
