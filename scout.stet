@@ -179,53 +179,20 @@ pub fn Catalog.size_of(self, name: Str) -> ArchiveSize fails NoSuchSource {
 pub fn Catalog.plan(self, query: Query, budget: Count, max_sources: Count? = none) -> Plan {
   claim never panics
   claim terminates
+
+  // SPEC.md: The requests never cost more than the budget, and unavailable sources get none.
   claim result.cost == result.requests.sum(request => request.cost) <= budget
-  claim if max_sources is some(limit) { result.requests.size <= limit }
+  claim @allows(result.requests)
 
-  // Only available sources are asked, and each request is priced by its source's own terms.
-  claim every request in result.requests {
-    @sources.get(request.source) is some(source)
-      and source.is_available
-      and request.results <= source.terms.max_results
-      and request.cost == source.terms.charge(request.results)
-  }
-
-  // If anyone can be asked, someone is.
-  claim every _, source in @sources {
-    if source.is_available and source.terms.charge(1) <= budget and max_sources != 0 {
-      not result.requests.is_empty()
-    }
-  }
-
-  // An unsampled source is asked, unless the budget or the places have run out.
-  claim every name, source in @sources {
-    if source.is_available and source.sample.size() == 0 {
-      result.requests.any(request => request.source == name)
-        or result.cost + source.terms.charge(1) > budget
-        or (max_sources is some(limit) and result.requests.size == limit < @sources.size)
-    }
-  }
-
-  claim requests.passes_nobody_over(result.requests, result.ranking)
-
-  // The requests follow from the ranking that's returned with them.
+  // SPEC.md: With equal evidence, a larger source never ranks below a smaller one. An unsampled one
+  // is marked as unknown, and is never treated as empty.
   spec places = max_sources else @sources.size
-  spec has_hits = requests.has_hits_in_reach(result.ranking, budget)
-  spec candidates = requests.candidates_in(result.ranking, budget, has_hits)
-  spec considered = requests.considered_of(candidates, places)
-  spec placed = requests.placed_of(result.requests, candidates, places)
-  claim placed.size >= considered.size
-  claim requests.wastes_no_place(result.requests, result.ranking, budget, places)
-  claim requests.fills(result.requests, placed, budget)
-  claim requests.follows_ranking(result.requests, placed)
-  claim requests.puts_the_unknown_first(result.requests, placed, budget)
-  claim requests.serves_the_best(
-    result.requests,
-    considered,
-    considered.map(each => requests.worth(each, result.ranking, budget)),
-  )
-
   claim @is_ranked_by(result.ranking, query)
+  claim @tries_the_unsampled(result, budget, places)
+
+  claim result.requests.size <= places
+  claim if places > 0 and @can_ask_anyone(budget) { not result.requests.is_empty() }
+  claim requests.divides_fairly(result.requests, result.ranking, budget, places)
   claim @is_judged_by(result.misleading)
 
   ranked = @rank(query)
@@ -251,51 +218,31 @@ pub fn Catalog.plan_with_home(
   claim never panics
   claim terminates
   claim fails == not @sources.has(home)
+
+  // SPEC.md: The requests never cost more than the budget, and unavailable sources get none.
   claim if succeeds {
     result.cost == result.requests.sum(request => request.cost) <= budget
   }
 
-  claim if succeeds and max_sources is some(most) { result.requests.size <= most }
+  claim if succeeds { @allows(result.requests) }
 
-  // Only available sources are asked, each once and at its own prices.
+  spec places = max_sources else @sources.size
   claim if succeeds {
-    result.requests.all_distinct(request => request.source) and every request in result.requests {
-      @sources.get(request.source) is some(source)
-        and source.is_available
-        and request.results <= source.terms.max_results
-        and request.cost == source.terms.charge(request.results)
-    }
-  }
-
-  claim if succeeds {
-    requests.asks_only_candidates(result.requests, result.ranking, home, budget)
-  }
-
-  spec limit = max_sources else @sources.size
-  claim if succeeds {
-    requests.leaves_nothing_usable(result.requests, result.ranking, home, budget, limit)
+    result.requests.size <= places
+      and requests.asks_only_candidates(result.requests, result.ranking, home, budget)
+      and requests.leaves_nothing_usable(result.requests, result.ranking, home, budget, places)
   }
 
   // `plan` is proved to return, so `returns` leaves no case out. An importer's release needs it,
   // since it can't take for granted that code with a `proved require` in it returns.
-  claim if succeeds and @plan(query, budget, max_sources) returns plain {
-    result.ranking == plain.ranking and result.misleading == plain.misleading
-  }
-
-  claim if succeeds and @plan(query, budget, max_sources) returns plain {
-    every each in plain.ranking {
-      if each.source == home {
-        requests.serves_the_home(result.requests, plain.requests, each, budget, limit)
-          and requests.results_from(result.requests, each)
-            >= requests.results_from(plain.requests, each)
-      }
-    }
+  claim if succeeds and @plan(query, budget, max_sources) returns usual {
+    result.differs_only_to_serve(home, usual, budget, places)
   }
 
   usual = @plan(query, budget, max_sources)
   at = usual.ranking.find_where(each => each.source == home) else fail NoSuchSource { name: home }
-  places = max_sources else usual.ranking.size
-  planned = requests.with_home(usual.requests, usual.ranking, at, budget, places)
+  planned =
+    requests.with_home(usual.requests, usual.ranking, at, budget, max_sources else @sources.size)
   Plan { ..usual, cost: planned.sum(request => request.cost), requests: planned }
 }
 
@@ -364,6 +311,48 @@ fn Catalog.rank(self, query: Query) -> List<Prospect> {
 
 fn Catalog.source(self, name: Str) -> edit Source fails NoSuchSource {
   @sources.get(name) else fail NoSuchSource { name }
+}
+
+// Only available sources are asked, each once, and at its own prices and within its own limit.
+spec fn Catalog.allows(self, planned: [Request]) -> Bool {
+  planned.all_distinct(request => request.source) and every request in planned {
+    @sources.get(request.source) is some(source)
+      and source.is_available
+      and request.results <= source.terms.max_results
+      and request.cost == source.terms.charge(request.results)
+  }
+}
+
+spec fn Catalog.can_ask_anyone(self, budget: Count) -> Bool {
+  any _, source in @sources { source.is_available and source.terms.charge(1) <= budget }
+}
+
+// An available, unsampled source is asked, unless the budget or the places have run out.
+spec fn Catalog.tries_the_unsampled(self, plan: Plan, budget: Count, places: Count) -> Bool {
+  every name, source in @sources {
+    if source.is_available and source.sample.size() == 0 {
+      plan.requests.any(request => request.source == name)
+        or plan.cost + source.terms.charge(1) > budget
+        or plan.requests.size == places < @sources.size
+    }
+  }
+}
+
+// Only the requests can differ from the usual plan's, and only to get the home source its first
+// page. It never gets fewer results.
+spec fn Plan.differs_only_to_serve(
+  self,
+  home: Str,
+  usual: Plan,
+  budget: Count,
+  places: Count,
+) -> Bool {
+  @ranking == usual.ranking and @misleading == usual.misleading and every each in usual.ranking {
+    if each.source == home {
+      requests.serves_the_home(@requests, usual.requests, each, budget, places)
+        and requests.results_from(@requests, each) >= requests.results_from(usual.requests, each)
+    }
+  }
 }
 
 // Each source is listed once, as it really is, and in an order that keeps the ranking's promises.

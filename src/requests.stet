@@ -24,24 +24,8 @@ pub fn choose(ranked: [Prospect], budget: Count, max_sources: Count) -> List<Req
   proved require ranked.all_distinct(prospect => prospect.source)
   proved require is_by_expected_answers(ranked, mean_answers(ranked))
 
-  claim result.sum(request => request.cost) <= budget
-  claim result.size <= max_sources
-  claim passes_nobody_over(result, ranked)
-  claim wastes_no_place(result, ranked, budget, max_sources)
-
-  spec candidates = candidates_in(ranked, budget, has_hits_in_reach(ranked, budget))
-  spec considered = considered_of(candidates, max_sources)
-  spec placed = placed_of(result, candidates, max_sources)
-  claim placed.size >= considered.size
-  claim fills(result, placed, budget)
-  claim follows_ranking(result, placed)
-  claim puts_the_unknown_first(result, placed, budget)
-  claim serves_the_best(result, considered, considered.map(each => worth(each, ranked, budget)))
-  claim tries_the_unknown(result, ranked, budget) or result.size == max_sources < ranked.size
-  claim every request in result {
-    any prospect in ranked { is_allowed(request, prospect) }
-  }
-
+  claim keeps_to_limits(result, ranked, budget, max_sources)
+  claim divides_fairly(result, ranked, budget, max_sources)
   claim result.is_empty() == (max_sources == 0 or not ranked.any(each => is_in_reach(each, budget)))
 
   requests = spend(ranked, budget, max_sources, has_hits: can_ask_any_with_hits(ranked, budget))
@@ -56,13 +40,10 @@ fn spend(ranked: [Prospect], budget: Count, max_sources: Count, has_hits: Bool) 
   proved require is_by_expected_answers(ranked, mean_answers(ranked))
 
   claim keeps_to_limits(result, ranked, budget, max_sources)
+  claim serves_the_placed(result, candidates_in(ranked, budget, has_hits), budget, max_sources)
 
   spec considered = considered_of(candidates_in(ranked, budget, has_hits), max_sources)
-  spec placed = placed_of(result, candidates_in(ranked, budget, has_hits), max_sources)
-  claim placed.size >= considered.size and result.is_empty() == considered.is_empty()
-  claim fills(result, placed, budget)
-  claim follows_ranking(result, placed)
-  claim puts_the_unknown_first(result, placed, budget)
+  claim result.is_empty() == considered.is_empty()
   claim if has_hits == has_hits_in_reach(ranked, budget) {
     serves_the_best(result, considered, considered.map(each => worth(each, ranked, budget)))
   }
@@ -112,19 +93,12 @@ fn fund(candidates: [Prospect], bids: [Bid], budget: Count, max_sources: Count) 
       and bids[at].most == useful_results(each)
   }
 
-  claim result.sum(request => request.cost) <= budget
+  claim keeps_to_limits(result, candidates, budget, max_sources)
+  claim serves_the_placed(result, candidates, budget, max_sources)
 
   spec considered = considered_of(candidates, max_sources)
-  spec placed = placed_of(result, candidates, max_sources)
-  claim placed.size >= considered.size
-  claim fills(result, placed, budget)
-  claim follows_ranking(result, placed)
-  claim puts_the_unknown_first(result, placed, budget)
+  claim result.is_empty() == considered.is_empty()
   claim serves_the_best(result, considered, bids[..considered.size].map(each => Int(each.weight)))
-  claim result.size <= max_sources and result.is_empty() == considered.is_empty()
-  claim every request in result {
-    any prospect in candidates { is_allowed(request, prospect) }
-  }
 
   // Sources with no hits mustn't crowd out the unknown ones, which are all that rank above them.
   favored = candidates.find_where(prospect => hits(prospect) == 0) else 0

@@ -14,12 +14,10 @@ proof fn ranking_is_served(
 
   require ranked.all_distinct(prospect => prospect.source)
   require is_by_expected_answers(ranked, mean_answers(ranked))
-  require fills(requests, placed, budget), follows_ranking(requests, placed)
-  require requests.size <= max_sources, placed.size >= considered_of(candidates, max_sources).size
+  require serves_the_placed(requests, candidates, budget, max_sources), requests.size <= max_sources
 
   claim passes_nobody_over(requests, ranked)
   claim wastes_no_place(requests, ranked, budget, max_sources)
-  claim tries_the_unknown(requests, ranked, budget) or requests.size == max_sources < ranked.size
 
   prove every i in 0..ranked.size {
     every j in i + 1..ranked.size {

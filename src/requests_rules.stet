@@ -2,9 +2,24 @@
 
 part of requests
 
+// All that's promised of a plan's requests, beyond `keeps_to_limits`, when it has no home source.
+pub spec fn divides_fairly(
+  requests: [Request],
+  ranked: [Prospect],
+  budget: Int,
+  max_sources: Count,
+) -> Bool {
+  candidates = candidates_in(ranked, budget, has_hits_in_reach(ranked, budget))
+  considered = considered_of(candidates, max_sources)
+  serves_the_placed(requests, candidates, budget, max_sources)
+    and serves_the_best(requests, considered, considered.map(each => worth(each, ranked, budget)))
+    and passes_nobody_over(requests, ranked)
+    and wastes_no_place(requests, ranked, budget, max_sources)
+}
+
 // The request is for this source, which is available, and it's priced and sized by that one's
 // terms.
-pub spec fn is_allowed(request: Request, prospect: Prospect) -> Bool {
+spec fn is_allowed(request: Request, prospect: Prospect) -> Bool {
   request.source == prospect.source
     and prospect.is_available
     and request.results <= prospect.terms.max_results
@@ -12,12 +27,12 @@ pub spec fn is_allowed(request: Request, prospect: Prospect) -> Bool {
 }
 
 // The source is available, and the budget could pay for one result from it.
-pub spec fn is_in_reach(prospect: Prospect, budget: Int) -> Bool {
+spec fn is_in_reach(prospect: Prospect, budget: Int) -> Bool {
   prospect.is_available and prospect.terms.charge(1) <= budget
 }
 
 // The sources that may be asked, in order of rank.
-pub spec fn candidates_in(ranked: [Prospect], budget: Int, has_hits: Bool) -> [Prospect] {
+spec fn candidates_in(ranked: [Prospect], budget: Int, has_hits: Bool) -> [Prospect] {
   ranked.filter(each => is_candidate(each, budget, has_hits))
 }
 
@@ -25,7 +40,7 @@ spec fn is_candidate(prospect: Prospect, budget: Int, has_hits: Bool) -> Bool {
   is_in_reach(prospect, budget) and not (has_hits and seems_empty(prospect))
 }
 
-pub spec fn has_hits_in_reach(ranked: [Prospect], budget: Int) -> Bool {
+spec fn has_hits_in_reach(ranked: [Prospect], budget: Int) -> Bool {
   any each in ranked {
     is_in_reach(each, budget) and each.forecast is :estimated(estimate) and estimate.hits > 0
   }
@@ -37,25 +52,35 @@ spec fn seems_empty(prospect: Prospect) -> Bool {
 }
 
 // The candidates that the budget is divided among.
-pub spec fn considered_of(candidates: [Prospect], max_sources: Count) -> [Prospect] {
+spec fn considered_of(candidates: [Prospect], max_sources: Count) -> [Prospect] {
   candidates[..min(candidates.size, max_sources)]
 }
 
 // The candidates that had a place, whether or not they used it. That's all of them while a place is
 // free, and otherwise those down to the one that took the last.
-pub spec fn placed_of(
-  requests: [Request],
-  candidates: [Prospect],
-  max_sources: Count,
-) -> [Prospect] {
+spec fn placed_of(requests: [Request], candidates: [Prospect], max_sources: Count) -> [Prospect] {
   if requests.size < max_sources { return candidates }
   last = candidates.find_last_where(each => results_from(requests, each) > 0) else return []
   candidates[..last + 1]
 }
 
+// Every candidate that's considered has a place, and all that have one get their due.
+spec fn serves_the_placed(
+  requests: [Request],
+  candidates: [Prospect],
+  budget: Int,
+  max_sources: Count,
+) -> Bool {
+  placed = placed_of(requests, candidates, max_sources)
+  placed.size >= considered_of(candidates, max_sources).size
+    and fills(requests, placed, budget)
+    and follows_ranking(requests, placed)
+    and puts_the_unknown_first(requests, placed, budget)
+}
+
 // Only the placed sources are asked, and only once. Each is asked for all that's useful, unless
 // what's left of the budget couldn't buy another result from it.
-pub spec fn fills(requests: [Request], placed: [Prospect], budget: Int) -> Bool {
+spec fn fills(requests: [Request], placed: [Prospect], budget: Int) -> Bool {
   left = budget - requests.sum(request => request.cost)
   requests.all_distinct(request => request.source)
     and (every request in requests {
@@ -70,7 +95,7 @@ spec fn is_filled(prospect: Prospect, results: Int, left: Int) -> Bool {
 }
 
 // A source that could use more results keeps up with every source that's ranked below it.
-pub spec fn follows_ranking(requests: [Request], placed: [Prospect]) -> Bool {
+spec fn follows_ranking(requests: [Request], placed: [Prospect]) -> Bool {
   every i in 0..placed.size {
     every j in i + 1..placed.size { keeps_up(requests, placed[i], placed[j]) }
   }
@@ -83,7 +108,7 @@ spec fn keeps_up(requests: [Request], higher: Prospect, lower: Prospect) -> Bool
 }
 
 // The first source is asked, or else those that are asked are worth more between them.
-pub spec fn serves_the_best(requests: [Request], considered: [Prospect], worths: [Int]) -> Bool {
+spec fn serves_the_best(requests: [Request], considered: [Prospect], worths: [Int]) -> Bool {
   if worths.size != considered.size { return false }
   best = considered.first() else return true
   worth_asked = range_list(0, considered.size)
@@ -92,7 +117,7 @@ pub spec fn serves_the_best(requests: [Request], considered: [Prospect], worths:
 }
 
 // With no hits to go by, one source is worth as much as another.
-pub spec fn worth(prospect: Prospect, ranked: [Prospect], budget: Int) -> Int {
+spec fn worth(prospect: Prospect, ranked: [Prospect], budget: Int) -> Int {
   if has_hits_in_reach(ranked, budget) {
     expected_answers(prospect, mean_answers(ranked))
   } else {
@@ -101,7 +126,7 @@ pub spec fn worth(prospect: Prospect, ranked: [Prospect], budget: Int) -> Int {
 }
 
 // No available source is passed over for a lower one whose first result costs as much.
-pub spec fn passes_nobody_over(requests: [Request], ranked: [Prospect]) -> Bool {
+spec fn passes_nobody_over(requests: [Request], ranked: [Prospect]) -> Bool {
   every i in 0..ranked.size {
     every j in i + 1..ranked.size {
       if is_asked(requests, ranked[j]) and is_in_reach(ranked[i], ranked[j].terms.charge(1)) {
@@ -111,30 +136,22 @@ pub spec fn passes_nobody_over(requests: [Request], ranked: [Prospect]) -> Bool 
   }
 }
 
-// While a place is free, what's left of the budget couldn't buy a result from any source that isn't
-// asked, apart from those that are left out for want of hits.
-pub spec fn wastes_no_place(
+// What's left of the budget couldn't buy a result from any candidate that isn't asked, unless there
+// are more sources than places, and the places are all taken.
+spec fn wastes_no_place(
   requests: [Request],
   ranked: [Prospect],
   budget: Int,
   max_sources: Count,
 ) -> Bool {
   left = budget - requests.sum(request => request.cost)
-  requests.size == max_sources or every each in ranked {
+  requests.size == max_sources < ranked.size or every each in ranked {
     if is_candidate(each, left, has_hits_in_reach(ranked, budget)) { is_asked(requests, each) }
   }
 }
 
-// What's left of the budget couldn't buy a result from any unknown source that isn't asked.
-spec fn tries_the_unknown(requests: [Request], ranked: [Prospect], budget: Int) -> Bool {
-  left = budget - requests.sum(request => request.cost)
-  every each in ranked {
-    if each.forecast is :unknown and is_in_reach(each, left) { is_asked(requests, each) }
-  }
-}
-
 // An unknown source never goes unasked for want of what was spent on sources that seem empty.
-pub spec fn puts_the_unknown_first(requests: [Request], placed: [Prospect], budget: Int) -> Bool {
+spec fn puts_the_unknown_first(requests: [Request], placed: [Prospect], budget: Int) -> Bool {
   left = budget - requests.sum(request => request.cost)
   spare = left + spent_on_the_empty(requests, placed)
   every each in placed {
@@ -151,7 +168,7 @@ spec fn spent_on_the_empty(requests: [Request], placed: [Prospect]) -> Int {
 }
 
 // The requests fit the budget and the places. Each is allowed, and no source has two.
-pub spec fn keeps_to_limits(
+spec fn keeps_to_limits(
   requests: [Request],
   ranked: [Prospect],
   budget: Int,
