@@ -1,5 +1,7 @@
 // Compares what a sample predicted with what real searches found.
 
+part track_record_legacy
+
 import fnv
 import ./query { Matching, Query }
 import ./ranking { Estimate, scale_up }
@@ -94,24 +96,39 @@ pub fn TrackRecord.add(
   }
 
   query_hash = hash_of(query)
-  hashes = [query_hash, earlier_hash_of(query)]
-  agrees_with_a_total = outcome is :page(_, good)
-    and @too_high.has(Check { query_hash, was_wrong: true, outlasts_pages: true })
-    and was_too_high(estimate, documents, :total(good)) == true
-  if agrees_with_a_total {
-    keep_only(edit @too_high, hashes, query_hash)
-  } else if was_too_high(estimate, documents, outcome) is some(was_wrong) {
+  high = was_too_high(estimate, documents, outcome)
+  low = was_too_low(estimate, documents, outcome)
+  defers = @defers_to_a_total(query_hash, estimate, documents, outcome)
+
+  // Only a catalog that the first version saved has anything to drop.
+  @drop_legacy_repeats(
+    query,
+    query_hash,
+    is_high_settled: defers or high is not none,
+    is_low_settled: low is not none,
+  )
+
+  if not defers and high is some(was_wrong) {
     outlasts_pages = was_wrong and outcome is :total(_)
-    remember(edit @too_high, hashes, Check { query_hash, was_wrong, outlasts_pages })
-  } else {
-    keep_latest(edit @too_high, hashes)
+    remember(edit @too_high, Check { query_hash, was_wrong, outlasts_pages })
   }
 
-  if was_too_low(estimate, documents, outcome) is some(was_wrong) {
-    remember(edit @too_low, hashes, Check { query_hash, was_wrong })
-  } else {
-    keep_latest(edit @too_low, hashes)
-  }
+  if low is some(was_wrong) { remember(edit @too_low, Check { query_hash, was_wrong }) }
+}
+
+// A page leaves a total's overstatement as it is, if its good answers would be one as a total too.
+fn TrackRecord.defers_to_a_total(
+  self,
+  query_hash: u64,
+  estimate: Estimate,
+  documents: Count,
+  outcome: Outcome,
+) -> Bool {
+  proved require estimate.is_scaled_to(documents)
+
+  outcome is :page(_, good)
+    and @too_high.has(Check { query_hash, was_wrong: true, outlasts_pages: true })
+    and was_too_high(estimate, documents, :total(good)) == true
 }
 
 // Returns none unless the sample has proved misleading.
@@ -131,19 +148,6 @@ pub fn hash_of(query: Query) -> u64 {
   hash_with(query, if query.words.size == 1 { :all_words } else { query.matching })
 }
 
-// The first version kept a word's :any_word reports apart, under this hash. A hash doesn't give its
-// word back, so those can only be found when the word is reported again.
-fn earlier_hash_of(query: Query) -> u64 {
-  hash_with(query, if query.words.size == 1 { :any_word } else { query.matching })
-}
-
-// For claims: it's a check that the first version saved for this query's word, under that hash.
-pub fn Check.was_kept_apart_from(self, query: Query) -> Bool {
-  query.words.size == 1
-    and @query_hash == hash_with(query, :any_word)
-    and @query_hash != hash_of(query)
-}
-
 fn hash_with(query: Query, matching: Matching) -> u64 {
   fnv.hash_64("{matching} {query.words.join(" ")}")
 }
@@ -153,27 +157,13 @@ fn is_often_wrong(checks: [Check]) -> Bool {
 }
 
 // A query that's repeated replaces its earlier check, so one popular fluke can't condemn a sample.
-// `hashes` are those that its checks may have been saved under.
-fn remember(edit checks: List<Check>, hashes: [u64], latest: Check) {
-  proved require hashes.has(latest.query_hash)
-
+fn remember(edit checks: List<Check>, latest: Check) {
   claim gains_at_most(checks, old checks, latest.query_hash, latest.was_wrong)
   claim checks.last() == latest
 
-  checks.retain(check => not hashes.has(check.query_hash))
+  checks.retain(check => check.query_hash != latest.query_hash)
   checks.push(latest)
   if checks.size > remembered_checks { _ = checks.remove(0) }
-}
-
-// A report that brings no new check still leaves its query with no more than one.
-fn keep_latest(edit checks: List<Check>, hashes: [u64]) {
-  if checks.last_where(check => hashes.has(check.query_hash)) is some(latest) {
-    keep_only(edit checks, hashes, latest.query_hash)
-  }
-}
-
-fn keep_only(edit checks: List<Check>, hashes: [u64], kept: u64) {
-  checks.retain(check => check.query_hash == kept or not hashes.has(check.query_hash))
 }
 
 // Returns none if the outcome couldn't have shown it either way. The sample is only held to the
@@ -263,16 +253,6 @@ spec fn gains_at_most(checks: [Check], earlier: [Check], query_hash: u64, may_ga
   errors(checks) <= errors(earlier) + Int(may_gain)
     and (every check in checks { check.query_hash == query_hash or earlier.has(check) })
     and if has_no_repeats(earlier) { has_no_repeats(checks) }
-}
-
-// A query of one word isn't remembered under a different hash for each matching.
-spec fn has_one_matching(checks: [Check], query: Query) -> Bool {
-  all_words = hash_with(query, :all_words)
-  any_word = hash_with(query, :any_word)
-  if query.words.size == 1 and all_words != any_word {
-    not checks.any(check => check.query_hash == all_words)
-      or not checks.any(check => check.query_hash == any_word)
-  }
 }
 
 spec fn errors(checks: [Check]) -> Int { checks.count(check => check.was_wrong) }
