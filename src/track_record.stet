@@ -96,9 +96,9 @@ pub fn TrackRecord.add(
   }
 
   query_hash = hash_of(query)
-  high = was_too_high(estimate, documents, outcome)
-  low = was_too_low(estimate, documents, outcome)
   defers = @defers_to_a_total(query_hash, estimate, documents, outcome)
+  high = if defers { none } else { was_too_high(estimate, documents, outcome) }
+  low = was_too_low(estimate, documents, outcome)
 
   // Only a catalog that the first version saved has anything to drop.
   @drop_legacy_repeats(
@@ -108,7 +108,7 @@ pub fn TrackRecord.add(
     is_low_settled: low is not none,
   )
 
-  if not defers and high is some(was_wrong) {
+  if high is some(was_wrong) {
     outlasts_pages = was_wrong and outcome is :total(_)
     remember(edit @too_high, Check { query_hash, was_wrong, outlasts_pages })
   }

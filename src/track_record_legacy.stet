@@ -15,6 +15,10 @@ fn TrackRecord.drop_legacy_repeats(
   is_high_settled: Bool,
   is_low_settled: Bool,
 ) {
+  claim if is_high_settled and query_hash == hash_of(query) {
+    @too_high == (old @too_high).filter(check => not check.was_kept_apart_from(query))
+  }
+
   if query.words.size > 1 { return }
   legacy_hash = hash_with(query, :any_word)
   if legacy_hash == query_hash { return }
@@ -25,15 +29,13 @@ fn TrackRecord.drop_legacy_repeats(
 // The legacy check only stays if nothing later has been said of the query.
 fn drop_repeat(edit checks: List<Check>, query_hash: u64, legacy_hash: u64, is_settled: Bool) {
   claim gains_at_most(checks, old checks, query_hash, may_gain: false)
-
-  latest =
-    checks.last_where(check => check.query_hash == query_hash or check.query_hash == legacy_hash)
-  dropped = if not is_settled and latest?.query_hash == legacy_hash {
-    query_hash
-  } else {
-    legacy_hash
+  claim if is_settled {
+    checks == (old checks).filter(check => check.query_hash != legacy_hash)
   }
 
+  legacy_at = checks.find_last_where(check => check.query_hash == legacy_hash) else return
+  is_outdated = is_settled or checks[legacy_at..].any(check => check.query_hash == query_hash)
+  dropped = if is_outdated { legacy_hash } else { query_hash }
   checks.retain(check => check.query_hash != dropped)
 }
 
