@@ -56,6 +56,14 @@ test "a voicing mark belongs to the kana before it, however it's typed" {
   expect split("ト\u{309a}") == split("ト゜") and split("ト゜") != split("ト")
 }
 
+test "a voicing mark after a sign for two kana belongs to the second" {
+  expect split("ヿ゛") == ["コ", "ド"] and split("ゟ゜") == ["よ", "り\u{309a}"]
+}
+
+test "a kana that's voiced by a combining mark can take another, as its single character can" {
+  expect split(each("ガ゜ス", "カ\u{3099}゜ス")) == ["ガ\u{309a}", "ス"]
+}
+
 test "a voicing mark with no kana is ignored, or as a character of its own, ends a word" {
   expect split("flood゛warning") == ["flood", "warning"]
   expect split(each("flo\u{3099}od", "floﾞod")) == ["flood"]
