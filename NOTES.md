@@ -1,32 +1,26 @@
 # Notes
 
 ## Rules that must always hold
-1. A plan never costs me more than my budget.
-2. A source that I marked unavailable is never asked.
-3. With equal sample evidence and cost, a larger collection never ranks below a smaller one.
-4. A source that I haven't sampled is marked unknown, and is never treated as empty.
-5. An archive is never thought to be smaller than what I've already seen of it.
-6. Budget isn't left unspent while a source that the plan is considering could use it.
-7. A sample is only called misleading after real searches have contradicted it.
+1. No plan, for a search or for sampling, costs more than my budget or uses a source that I marked
+   unavailable.
+2. With equal sample evidence and cost, a larger collection never ranks below a smaller one.
+3. A source that I haven't sampled is marked unknown, and is never treated as empty. If it's available, it
+   never waits for samples while what's left, plus all that's spent on sampled sources, could pay for what
+   it needs.
+4. An archive is never thought to be smaller than what I've already seen of it.
+5. Budget isn't left unspent while a source that the plan is considering could use it, or while a place is
+   free and it could buy a result from a candidate that isn't asked.
+6. A sample is only called misleading after real searches have contradicted it.
+7. A page that shows no more than a total did for the same query never clears that total's
+   overstatement, while it's still among the last five and the source's samples and size are unchanged.
 8. A call changes only the source that I name, and only `set_available` brings an unavailable one back.
-9. While a plan has a place free, no source that would have been considered but for `max_sources` goes
-   unasked if what's left of my budget could buy a result from it.
-10. A page that shows no more than a total did for the same query never clears that total's
-    overstatement, while it's still among the last five and the source's samples and size are unchanged.
-11. A sampling plan never costs more than its budget, and never includes an unavailable source.
-12. An available, unsampled source never waits if what's left, plus all that's spent on sources that
-    already have samples, could pay for what it needs.
-13. Naming a home source changes nothing in the ranking, the list of misleading samples or the catalog.
-14. Naming a source as home never gets it fewer results than it would have had.
-15. A program that imports the package can be released, whichever of its calls it uses.
-16. While a source that could be asked has hits, naming a home source never gets another source asked
-    whose sample has none.
-17. Every catalog that an earlier version saved still loads, and its documents match by today's rules
-    for words.
+9. Naming a home source changes only that plan's requests. It never gets that source fewer results, and
+   while a source that could be asked has hits, it never gets another asked whose sample has none.
+10. A program that imports the package can be released, whichever of its calls it uses.
+11. Every catalog that an earlier version saved loads, and its documents match by today's rules for words.
 
 ## Other rules
 ### Words
-- A good answer is a document that has all of the query's words, or any of them if the caller prefers.
 - A word is a run of letters and digits. Case and accents are ignored, and there's no stemming.
   The Russian й isn't и, and vowel signs, as in Hindi, and Japanese voicing marks have to match.
 - A voicing mark directly after a kana is part of it, however it's typed, and even if Unicode has no one
@@ -35,57 +29,47 @@
 - A symbol that stands for letters or digits, such as ™ or ½, is read as those, apart from the words
   beside it. A raised or lowered digit is a digit, so CO₂ is CO2, and a footnote's ¹ joins its word.
 - The signs ℹ, U+FDFA and U+FDFB count as symbols. Other ligatures, such as ﬂ and U+FDF2, stay in their words.
-- Each Chinese or Japanese character is a word. Other scripts without spaces, such as Thai, aren't split.
 
 ### Samples and sizes
 - A source's samples are pooled, and a document counts once. If its text changes, the latest is kept.
 - An id that's twice in one sample isn't an overlap. An empty sample changes nothing.
-- The size is Schnabel's estimate with Chapman's correction. Until two samples overlap it's
-  `:at_least`, which can be too high: two samples of 100 give 10,000, even from an archive of 5,000.
+- The size is Schnabel's estimate with Chapman's correction. Until two samples overlap it's `:at_least`.
 - A stated size replaces the estimate. If more documents than that have been seen, the size is
   `:at_least` the number seen.
 
 ### Ranking
-- Sources rank by expected answers. A tie goes to a sampled source over an unknown one, then to the
-  larger, then to the one whose first result is cheaper, and then to the one that was added first.
+- A source's expected answers are its sample's rate of hits times its size, rounded up.
+- A tie goes to a sampled source over an unknown one, then to the larger, then to the one whose first
+  result is cheaper, and then to the one that was added first.
 - "Larger" goes by the size that the caller stated, or else by the estimate.
 - An unknown source is planned for as if it had the mean of the sampled sources' estimates, but no
   more than its stated size, and at least 1. In a tie, one of unknown size counts as the largest.
 - An unavailable source keeps its place in the ranking.
 
 ### Dividing the budget
-- The plan considers the first `max_sources` sources that are available, and from which the whole
-  budget could buy a result. The budget is divided among those, and it may ask fewer.
-- A source whose sample has no hits is only considered if no source that could be asked has any. Then
-  all that are considered get equal weight. But before it gets anything, each unknown source gets its
-  first result, in order of rank, as far as the budget goes. So one hit in an archive of 100 keeps
-  even spare budget from an archive of a million whose sample has none.
+- A plan has `max_sources` places. It considers that many of the candidates (see README.md) in order of
+  rank, and divides the budget among those. It may ask fewer.
+- If no candidate has hits, all that are considered get equal weight. But before a sampled one gets
+  anything, each unknown one gets its first result, in order of rank, as far as the budget goes.
 - Spending is in proportion to expected answers, and a source isn't asked until its share covers its
   cost per query. So a cheap source may be asked when a costly one above it isn't. But the best source
   is only left out if those that are asked hold more between them.
-- The budget follows the answers that a source holds, and not those that it buys. A budget of 100 buys
-  one result each from two sources that hold 600 and charge 50 a result, though it would buy 100 from
-  one that holds 1,000 and charges 100 a query.
-- Once the budget is divided, any places of `max_sources` that are unused go down the ranking, to the
-  sources that would have been considered but for `max_sources`. Each is asked for as many results as
-  it could use and what's left can buy, or is skipped if that's none. Requests are in order of rank.
+- A source that could use more results gets no fewer than a lower one whose prices are both as high,
+  give or take a 64th.
+- Once the budget is divided, any unused places go down the ranking to the other candidates. Each is asked
+  for as many results as it could use and what's left can buy, or is skipped if that's none.
 - A sampled source isn't asked for more than its expected answers, or with no hits, for more than one
   hit would stand for. An unknown one isn't asked for more than its stated size, or 1 if that's 0.
-  Budget that nobody can use is left unspent.
+- Budget that nobody can use is left unspent. Requests are in order of rank, even with a home source.
 
 ### A home source
-- A plan may name one home source, for that plan alone. Its first page is 10 results, or fewer if the
-  limits on one request, above, or the whole budget allow fewer.
-- If the usual plan asks it for that many, or it's unavailable, or the budget can't buy a result from it,
-  or `max_sources` is 0, that's the plan.
-- Otherwise it's asked for its first page, whatever its rank or hits, at its own prices and in one of the
-  places. The others share the remaining budget and places. Its hits still count in the mean for
-  unknown sources.
-- Whether any source that could be asked has hits is decided as in the usual plan: with the whole budget,
-  and with the home source counted. If so, the others are weighed by their expected answers, and none
-  whose sample has no hits is considered, even if that leaves budget unspent.
-- What the others leave then buys it more results, if it charges for each and would have been considered
-  but for `max_sources`. Requests are still in order of rank.
+- Its first page is 10 results, or fewer if its `max_results`, the limits on one request, above, or the
+  whole budget allow fewer. If the usual plan asks it for that many, that's the plan.
+- Otherwise its page takes one of the places, and the others share the remaining budget and places. Its
+  hits count in the mean for unknown sources.
+- Whether there are hits to go by is decided with the whole budget, and with the home source counted. If
+  there are, the others are weighed by their expected answers.
+- What the others leave then buys it more results, if it's a candidate and charges for each.
 
 ### Misleading samples
 - A report is compared with what the sample predicts when the report is made. The prediction is wrong
@@ -99,12 +83,11 @@
 - But a page leaves an overstatement that came from a total as it is, along with its age, while it's
   still among those last five. After that, a page for its query counts as usual. So does a page whose
   good answers, taken as a total, would be no overstatement.
-- A misleading sample is reported, and isn't demoted. It keeps its effect until the caller replaces it.
+- A misleading sample isn't demoted. It keeps its effect until the caller replaces it.
 - A sample can be misleading when only the size was wrong. A good one whose size is `:at_least` can be
   listed as understating, and stating the true size doesn't clear it.
 - Later reports can clear a sample, and so does `forget_samples`. Adding a sample doesn't.
-- A report on an unsampled source has no effect.
-- A catalog keeps a hash of each reported query, and not its text.
+- A report on an unsampled source has no effect. One on an unavailable source counts as usual.
 
 ### Planning samples
 - A sample has the sample size's documents, or the source's stated size if that's smaller, but at least
@@ -126,10 +109,10 @@
      source gets no more once its thinness is 1 or less, or it has ten in this plan, even if they're free.
 - Thinness is the source's present size, divided exactly by its documents seen plus those planned so far.
 - Every tie goes to the source that was added first. Budget that nobody can use is left unspent.
-- Entries are in the order first chosen, and waiting sources in the order skipped.
+- Entries are in the order first chosen, and waiting sources in the order skipped. An entry's `cost` is for
+  all of its samples.
 
 ### Saving
-- Saved bytes have no checksum, so the caller's storage has to catch damage.
 - In a catalog that was saved before totals were told apart, every error counts as a page's.
 - The first version kept a word's `:any_word` report apart from its `:all_words` one. Both count until
   that word is reported again, which replaces both. A report that replaces nothing, such as a page that

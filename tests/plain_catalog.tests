@@ -1,5 +1,5 @@
-// A slow, plain version of a Catalog, written from NOTES.md. It keeps all that it's told, and works
-// everything out afresh. It uses the package's types, and none of its functions.
+// A slow, plain version of a Catalog, written from README.md and NOTES.md. It keeps all that it's
+// told, and works everything out afresh. It uses the package's types, and none of its functions.
 
 import scout { ArchiveSize, Document, Estimate, Forecast, Outcome, Query, Request, Terms }
 import /src/shares { Bid }
